@@ -1,0 +1,31 @@
+// What the cemetery records of a person: their years, and where they spent them.
+
+pub const first_year = 1530
+pub const last_year = 2025
+
+pub type Year = Int where first_year <= it <= last_year
+
+// A person's position in the cemetery's list of lives.
+pub type Person = Size
+
+// A home, a school or a place of work, by its position in the town's list of places.
+pub type Place = u8
+
+pub type Role = child | householder | lodger | elder | pupil | teacher | worker
+pub type Sex = female | male
+
+// A run of years at one place. It includes both `from` and `to`.
+pub data Stay { place: Place, role: Role, from: Year, to: Year } where from <= to
+
+pub data Life {
+  given_name: Text,
+  surname: Text,
+  sex: Sex,
+  born: Year,
+  died: Year,
+  stays: List<Stay>,
+  parents: List<Person> = [],
+  spouse: Person? = none,
+} where born <= died and stays.all(stay => born <= stay.from and stay.to <= died)
+
+pub fn Life.name(self) -> Text { "{@given_name} {@surname}" }

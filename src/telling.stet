@@ -1,0 +1,89 @@
+// The rule of the game: who saw an event, and when a story can pass from one person to another.
+import ./lives { Life, Person, Place, Year }
+
+pub const remembering_age = 7
+
+// A place in a year, such as where a story happened or was told.
+pub data Scene { place: Place, year: Year }
+
+// One person in a chain, with where and when they learned the story.
+pub data Link { person: Person, scene: Scene }
+
+// Why a story can't pass between two people.
+pub type Obstacle =
+  | lives_apart
+  | never_met
+  | before_learning(Scene)  // This is the last time that they met.
+  | too_young(Scene)        // So is this.
+
+pub spec fn was_at(life: Life, scene: Scene) -> Bool {
+  any stay in life.stays {
+    stay.place == scene.place and stay.from <= scene.year <= stay.to
+  }
+}
+
+// The person was there, and was old enough to remember it.
+pub spec fn could_learn(life: Life, scene: Scene) -> Bool {
+  was_at(life, scene) and scene.year - life.born >= 7
+}
+
+pub spec fn could_tell(teller: Life, learned: Year, listener: Life, scene: Scene) -> Bool {
+  was_at(teller, scene) and scene.year > learned and could_learn(listener, scene)
+}
+
+pub fn is_witness(life: Life, event: Scene) -> Bool {
+  claim result == could_learn(life, event)
+
+  event.year >= life.born + remembering_age
+    and life.stays.any(stay => stay.place == event.place and stay.from <= event.year <= stay.to)
+}
+
+// Returns the first chance that the teller had to pass the story on. No later one is better, since
+// whoever learns a story sooner can tell it to all of the same people.
+pub fn first_chance(teller: Life, learned: Year, listener: Life) -> Scene? {
+  claim if result is some(scene) { could_tell(teller, learned, listener, scene) }
+  claim every scene: Scene {
+    if could_tell(teller, learned, listener, scene) {
+      result is some(first) and first.year <= scene.year
+    }
+  }
+
+  // The dead neither tell stories nor hear them, and nor do the unborn.
+  claim if result is some(scene) {
+    teller.born <= scene.year <= teller.died and listener.born < scene.year <= listener.died
+  }
+
+  not_before = max(learned + 1, listener.born + remembering_age)
+  var first: Scene? = none
+  for told in teller.stays {
+    for heard in listener.stays {
+      year = max(not_before, max(told.from, heard.from))
+      if told.place != heard.place or year > told.to or year > heard.to { continue }
+      if first is some(found) and found.year <= year { continue }
+      first = Scene { place: told.place, year }
+    }
+  }
+
+  first
+}
+
+// Returns the last year that two people spent at the same place, whatever their ages.
+fn last_meeting(one: Life, other: Life) -> Scene? {
+  var meetings = List<Scene>()
+  for a in one.stays {
+    for b in other.stays {
+      if a.place == b.place and a.from <= b.to and b.from <= a.to {
+        meetings.push(Scene { place: a.place, year: min(a.to, b.to) })
+      }
+    }
+  }
+
+  meetings.max_by(meeting => meeting.year)
+}
+
+// Explains why `first_chance` found nothing.
+pub fn obstacle(teller: Life, learned: Year, listener: Life) -> Obstacle {
+  if teller.died < listener.born or listener.died < teller.born { return :lives_apart }
+  meeting = last_meeting(teller, listener) else return :never_met
+  if meeting.year <= learned { :before_learning(meeting) } else { :too_young(meeting) }
+}
