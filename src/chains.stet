@@ -1,0 +1,24 @@
+// What it means for a chain to be true to the rules. Claims elsewhere are written in these terms.
+import ./lives { Life }
+import ./telling { Link, Scene, could_learn, could_tell }
+
+// Each person in the chain could have heard the story from the one before.
+pub spec fn is_unbroken(people: [Life], chain: [Link]) -> Bool {
+  (every link in chain { link.person < people.size }) and every i in 1..chain.size {
+    could_tell(
+      people[chain[i - 1].person],
+      chain[i - 1].scene.year,
+      people[chain[i].person],
+      chain[i].scene,
+    )
+  }
+}
+
+// An unbroken chain that begins with one of `starts`.
+pub spec fn grows_from(people: [Life], starts: [Link], chain: [Link]) -> Bool {
+  chain.size > 0 and starts.has(chain[0]) and is_unbroken(people, chain)
+}
+
+pub spec fn ends_with(chain: [Link], person: Int) -> Bool {
+  chain.size > 0 and chain[chain.size - 1].person == person
+}
