@@ -1,0 +1,164 @@
+// Invents a cemetery by living through the town's history a year at a time.
+import random { Rng }
+import ./lives { Life, Person, Place, Role, Sex, Stay, Year, first_year, last_year }
+import ./names
+import ./places { Quarter, site }
+
+const births_per_year = 9
+const last_birth_year = 1960
+
+// Where someone lives, learns or works.
+data Post { place: Place, role: Role }
+
+// Someone who's alive. They have no home until they've come to the town.
+data Resident { person: Person, home: Post? = none, post: Post? = none }
+
+type Town { rng: Rng, year: Year, people: List<Life> = [], living: List<Resident> = [] }
+
+// Returns everyone who's buried in the town, in order of birth.
+pub fn invent(take rng: Rng) -> List<Life> {
+  var town = Town { rng, year: first_year }
+  for year in first_year..=last_year {
+    town.year = year
+    town.living.retain(resident => town.people[resident.person].died >= year)
+    if year <= last_birth_year { town.add_births() }
+    town.marry()
+    for index in 0..town.living.size { town.move_house(index) }
+    town.record_year()
+  }
+
+  take town.people
+}
+
+fn Town.life(self, resident: Resident) -> read Life { @people[resident.person] }
+
+fn Town.age(self, resident: Resident) -> Int { @year - @life(resident).born }
+
+fn Town.is_widowed(self, resident: Resident) -> Bool {
+  @life(resident).spouse is some(spouse) and @people[spouse].died < @year
+}
+
+fn Town.add_births(edit self) {
+  var mothers = @living.filter(resident => {
+    life = @life(resident)
+    life.sex is :female
+      and life.spouse is not none
+      and not @is_widowed(resident)
+      and @age(resident) <= 42
+  })
+
+  @rng.shuffle(edit mothers)
+
+  // The others are born elsewhere, and will bring new surnames to the town.
+  for _ in 0..births_per_year {
+    @add_birth(if @rng.chance(0.88) { mothers.pop() } else { none })
+  }
+}
+
+fn Town.add_birth(edit self, mother: Resident?) {
+  // Someone who's still alive isn't in the cemetery.
+  died = Year.of(@year + lifespan(edit @rng, is_native: mother is not none)) else return
+  sex: Sex = if @rng.chance(0.5) { :female } else { :male }
+  given_name = names.given_name(edit @rng, sex, @year)
+  var life = Life {
+    given_name,
+    surname: names.surname(edit @rng),
+    sex,
+    born: @year,
+    died,
+    stays: [],
+  }
+
+  var resident = Resident { person: @people.size }
+  if mother is some(parent) and @life(parent).spouse is some(father) and parent.home is some(home) {
+    life.surname = @people[father].surname
+    life.parents = [parent.person, father]
+    resident.home = Post { place: home.place, role: :child }
+  }
+
+  @people.push(life)
+  @living.push(resident)
+}
+
+const arrival_age = 19
+
+fn lifespan(edit rng: Rng, is_native: Bool) -> Int {
+  if is_native and rng.chance(0.08) { return rng.below(arrival_age) }
+  if rng.chance(0.25) { return arrival_age + rng.below(36) }
+  50 + rng.below(24) + rng.below(24)
+}
+
+fn Town.marry(edit self) {
+  var brides = List<Size>(), grooms = List<Size>()
+  for index, resident in @living {
+    life = @life(resident)
+    if life.spouse is not none or not 21 <= @age(resident) <= 38 { continue }
+    if life.sex is :female { brides.push(index) } else { grooms.push(index) }
+  }
+
+  @rng.shuffle(edit grooms)
+  for bride in brides {
+    if not @rng.chance(0.2) { continue }
+    groom = grooms.pop() else return
+    (wife, husband) = (@living[bride].person, @living[groom].person)
+    if @people[wife].surname == @people[husband].surname { continue }
+
+    @people[wife].spouse = husband
+    @people[husband].spouse = wife
+    home = Post { place: @find_house(@living[groom]), role: :householder }
+    @living[bride].home = home
+    @living[groom].home = home
+  }
+}
+
+fn Town.move_house(edit self, index: Size) {
+  resident = @living[index]
+  age = @age(resident)
+  is_single = @life(resident).spouse is none
+  role = resident.home?.role
+  if age == arrival_age and (role is none or @rng.chance(0.3)) {
+    @living[index].home = Post { place: @find_house(resident), role: :lodger }
+  } else if age >= 66
+      and role != :elder
+      and (is_single or @is_widowed(resident))
+      and @rng.chance(0.08) {
+    child = @living.first_where(
+      other => @life(other).parents.has(resident.person) and other.home?.role == :householder
+    )
+    place = child?.home?.place else places.named("The Almshouse")
+    @living[index].home = Post { place, role: :elder }
+  }
+}
+
+// People mostly keep to their own quarter, so a story is slow to cross the town.
+fn Town.choose_quarter(edit self, resident: Resident) -> Quarter {
+  if resident.home is some(home) and @rng.chance(0.85) { return site(home.place).quarter }
+  Quarter.all[@rng.below(Quarter.all.size)]
+}
+
+// Returns the emptiest of a few houses.
+fn Town.find_house(edit self, resident: Resident) -> Place {
+  quarter = @choose_quarter(resident)
+  houses = places.all_where(house => house.kind is :home and house.quarter == quarter)
+  @rng.sample(houses, 4).min_by(place => @living.count(other => other.home?.place == place))
+    else panic("every quarter has houses")
+}
+
+fn Town.record_year(edit self) {
+  for resident in @living {
+    for each_post in [resident.home, resident.post] {
+      if each_post is some(post) { record(edit @people[resident.person], post, @year) }
+    }
+  }
+}
+
+fn record(edit life: Life, post: Post, year: Year) {
+  current = life.stays.find_where(
+    stay => stay.place == post.place and stay.role == post.role and stay.to == year - 1
+  )
+  if current is some(index) {
+    life.stays[index].to = year
+  } else {
+    life.stays.push(Stay { place: post.place, role: post.role, from: year, to: year })
+  }
+}

@@ -1,0 +1,39 @@
+import random
+
+const cemetery = invent(random.new(1))
+
+fn stays_in(life: Life, year: Int) -> List<Stay> {
+  life.stays.filter(stay => stay.from <= year <= stay.to)
+}
+
+fn is_home(stay: Stay) -> Bool { site(stay.place).kind is :home | :almshouse }
+
+test "there are thousands of lives, in order of birth" {
+  expect cemetery.size > 3000
+  expect cemetery.map(life => life.born).is_sorted()
+}
+
+test "a seed always gives the same cemetery, and another seed doesn't" {
+  expect invent(random.new(1)) == cemetery
+  expect invent(random.new(2)) != cemetery
+}
+
+test "everyone has one home at a time, from birth or arrival until death" {
+  for life in cemetery {
+    arrived = if life.parents.is_empty() { life.born + arrival_age } else { life.born }
+    for year in life.born - 1..=life.died + 1 {
+      homes = stays_in(life, year).count(is_home)
+      expect homes == if arrived <= year <= life.died { 1 } else { 0 }
+    }
+  }
+}
+
+test "parents are a married couple, grown up and alive at the birth" {
+  for life in cemetery {
+    [mother, father] = life.parents else continue
+    expect cemetery[mother].spouse == father and cemetery[father].spouse == mother
+    for parent in life.parents {
+      expect cemetery[parent].born + 21 <= life.born <= cemetery[parent].died
+    }
+  }
+}
