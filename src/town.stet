@@ -24,6 +24,9 @@ pub fn invent(take rng: Rng) -> List<Life> {
     if year <= last_birth_year { town.add_births() }
     town.marry()
     for index in 0..town.living.size { town.move_house(index) }
+    town.leave_posts()
+    town.wind_down_trades()
+    town.fill_posts()
     town.record_year()
   }
 
@@ -142,6 +145,92 @@ fn Town.find_house(edit self, resident: Resident) -> Place {
   houses = places.all_where(house => house.kind is :home and house.quarter == quarter)
   @rng.sample(houses, 4).min_by(place => @living.count(other => other.home?.place == place))
     else panic("every quarter has houses")
+}
+
+const school_age = 6
+const working_age = 14
+const max_jobs = 3
+
+fn Town.leave_posts(edit self) {
+  for index in 0..@living.size {
+    resident = @living[index]
+    post = resident.post else continue
+    age = @age(resident)
+    is_leaving = if post.role is :pupil {
+      age >= working_age
+    } else {
+      @rng.chance(if age >= 60 { 0.12 } else { 0.035 })
+    }
+
+    if is_leaving or not site(post.place).is_open(@year) { @living[index].post = none }
+  }
+}
+
+// A dying trade takes nobody on in its last years, and keeps only its youngest hand. That's how
+// the town comes to have a last lamplighter.
+fn is_winding_down(place: Place, year: Year) -> Bool {
+  site(place).kind is :trade and site(place).closes < last_year and year >= site(place).closes - 3
+}
+
+fn Town.wind_down_trades(edit self) {
+  var kept = Set<Place>()
+  for index in reverse 0..@living.size {
+    post = @living[index].post else continue
+    if not is_winding_down(post.place, @year) { continue }
+    if kept.has(post.place) { @living[index].post = none }
+    kept.add(post.place)
+  }
+}
+
+fn Town.fill_posts(edit self) {
+  var vacancies = List<Place>()
+  for place in places.all_where(workplace => workplace.is_open(@year) and workplace.hands > 0) {
+    if is_winding_down(place, @year) { continue }
+    staff = @living.count(
+      other => other.post is some(post) and post.place == place and post.role != :pupil
+    )
+    for _ in staff..site(place).hands { vacancies.push(place) }
+  }
+
+  var order = List.filled_by(@living.size, index => index)
+  @rng.shuffle(edit order)
+  for index in order {
+    resident = @living[index]
+    if resident.home is none or resident.post is not none { continue }
+    if @age(resident) == school_age {
+      @living[index].post = @find_school(resident)
+    } else if @is_seeking_work(resident) {
+      @living[index].post = @find_job(resident, edit vacancies)
+    }
+  }
+}
+
+// Schooling is rare at first, and is for everyone by 1880.
+fn Town.find_school(edit self, resident: Resident) -> Post? {
+  if @rng.between(1400, 1880) > @year { return none }
+  quarter = @choose_quarter(resident)
+  schools = places.all_where(
+    school => school.kind is :school and school.quarter == quarter and school.is_open(@year)
+  )
+  Post { place: try schools.first(), role: :pupil }
+}
+
+fn Town.is_seeking_work(self, resident: Resident) -> Bool {
+  jobs = @life(resident).stays.count(stay => stay.role is :worker | :teacher)
+  working_age <= @age(resident) <= 50 and jobs < max_jobs
+}
+
+fn Town.find_job(edit self, resident: Resident, edit vacancies: List<Place>) -> Post? {
+  quarter = @choose_quarter(resident)
+  may_teach = @age(resident) >= 21
+  index = try vacancies.find_where(place => {
+    site(place).quarter == quarter
+      and (may_teach or site(place).kind is :trade)
+      and not @life(resident).stays.any(stay => stay.place == place and stay.role != :pupil)
+  })
+
+  place = vacancies.remove(index)
+  Post { place, role: if site(place).kind is :school { :teacher } else { :worker } }
 }
 
 fn Town.record_year(edit self) {

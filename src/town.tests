@@ -37,3 +37,35 @@ test "parents are a married couple, grown up and alive at the birth" {
     }
   }
 }
+
+test "nobody is at a school or a trade while it's shut, or at two in one year" {
+  for life in cemetery {
+    for stay in life.stays {
+      expect site(stay.place).is_open(stay.from) and site(stay.place).is_open(stay.to)
+      expect stays_in(life, stay.from).count(other => not is_home(other)) <= 1
+    }
+  }
+}
+
+test "children go to school, and adults teach" {
+  for life in cemetery {
+    for stay in life.stays {
+      expect (site(stay.place).kind is :school) == (stay.role is :pupil | :teacher)
+      if stay.role is :pupil {
+        expect stay.from - life.born == 6 and stay.to - life.born < 14
+      }
+
+      if stay.role is :teacher { expect stay.from - life.born >= 21 }
+      if stay.role is :worker { expect stay.from - life.born >= 14 }
+    }
+  }
+}
+
+test "every place is used" {
+  used = Set.of(cemetery.flat_map(life => life.stays.map(stay => stay.place)))
+  expect used.size == places.sites.size
+}
+
+test "a memorial has eight stays at most, so a digit can name each" {
+  expect cemetery.all(life => life.stays.size <= 8)
+}
