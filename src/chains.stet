@@ -22,3 +22,11 @@ pub spec fn grows_from(people: [Life], starts: [Link], chain: [Link]) -> Bool {
 pub spec fn ends_with(chain: [Link], person: Int) -> Bool {
   chain.size > 0 and chain[chain.size - 1].person == person
 }
+
+// An unbroken chain whose first person saw the event.
+pub spec fn is_from_witness(people: [Life], event: Scene, chain: [Link]) -> Bool {
+  chain.size > 0
+    and is_unbroken(people, chain)
+    and chain[0].scene == event
+    and could_learn(people[chain[0].person], event)
+}

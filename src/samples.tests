@@ -1,6 +1,8 @@
 // Small cemeteries for tests.
 import random
 import ./lives { Life, Place, Stay, Year }
+import ./stories { Story }
+import ./telling { Scene }
 
 // A life with a stay for each (place, from, to), which ends when the last of them does.
 pub fn life(born: Year, stays: [(Place, Year, Year)]) -> Life {
@@ -24,4 +26,20 @@ pub fn hamlet(seed: u32) -> List<Life> {
       (u8(rng.below(3)), from, from + rng.below(9))
     }))
   })
+}
+
+// A story that was seen at place 0 in 1707, and has to reach the last person at `last_of`.
+pub fn story(last_of: Place) -> Story {
+  Story { ..stories.all[0], event: Scene { place: 0, year: 1707 }, last_of }
+}
+
+// A story can go 0, 2, 4, or the long way round by 0, 1, 2, 4. It can also go to 3, and no further.
+pub fn village() -> List<Life> {
+  [
+    life(1690, [(0, 1700, 1750), (3, 1760, 1760)]),
+    life(1701, [(0, 1701, 1720), (1, 1721, 1770)]),
+    life(1730, [(0, 1745, 1750), (1, 1751, 1770), (2, 1771, 1800)]),
+    life(1740, [(3, 1740, 1790)]),
+    life(1780, [(2, 1790, 1850)]),
+  ]
 }

@@ -246,8 +246,10 @@ fn record(edit life: Life, post: Post, year: Year) {
     stay => stay.place == post.place and stay.role == post.role and stay.to == year - 1
   )
   if current is some(index) {
+    // allow(slow-guard): a life has eight stays at most.
     life.stays[index].to = year
   } else {
+    // allow(slow-guard): as above.
     life.stays.push(Stay { place: post.place, role: post.role, from: year, to: year })
   }
 }

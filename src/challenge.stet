@@ -1,0 +1,64 @@
+// A story, the person that it has to reach, and the shortest way there.
+import ./chains { ends_with, grows_from, is_from_witness }
+import ./lives { Life, Person, Place }
+import ./search
+import ./stories { Story }
+import ./telling { Link, Scene, could_learn }
+
+pub type Challenge {
+  pub readonly people: Frozen<List<Life>>,
+  pub readonly story: Story,
+  pub readonly target: Person,
+  pub readonly shortest: List<Link>,
+}
+  // Every challenge has a solution.
+  claim is_from_witness(@people.value, @story.event, @shortest) and ends_with(@shortest, @target)
+
+  // No solution has fewer people.
+  claim every other: List<Link> {
+    if is_from_witness(@people.value, @story.event, other) and ends_with(other, @target) {
+      @shortest.size <= other.size
+    }
+  }
+
+// Returns none if the story's trade had no single last hand, or if the story can't reach them.
+pub fn Challenge.of(people: Frozen<List<Life>>, story: Story) -> Challenge? {
+  target = try last_hand(people.value, story.last_of)
+  starts = witnesses(people.value, story.event)
+  shortest = try search.shortest(people.value, starts, target)
+  prove every other: List<Link> {
+    if is_from_witness(people.value, story.event, other) { grows_from(people.value, starts, other) }
+  }
+
+  Challenge { people, story, target, shortest }
+}
+
+fn witnesses(people: [Life], event: Scene) -> List<Link> {
+  claim every link in result {
+    link.person < people.size and link.scene == event and could_learn(people[link.person], event)
+  }
+
+  claim every person in 0..people.size {
+    if could_learn(people[person], event) { result.has(Link { person, scene: event }) }
+  }
+
+  var found = List<Link>()
+  for person, life in people {
+    if telling.is_witness(life, event) { found.push(Link { person, scene: event }) }
+  }
+
+  found
+}
+
+// Returns the one person who was still at the place after all the others had left.
+fn last_hand(people: [Life], place: Place) -> Person? {
+  var departures = List<(Int, Person)>()
+  for person, life in people {
+    for stay in life.stays {
+      if stay.place == place { departures.push((stay.to, person)) }
+    }
+  }
+
+  (year, person) = try departures.max()
+  if departures.count(departure => departure.0 == year) == 1 { person } else { none }
+}
