@@ -20,10 +20,10 @@ pub fn life(born: Year, stays: [(Place, Year, Year)]) -> Life {
 pub fn hamlet(seed: u32) -> List<Life> {
   var rng = random.new(seed)
   List.filled_by(6, _ => {
-    born = 1700 + rng.below(12)
-    life(born, List.filled_by(rng.below(4), _ => {
-      from = born + rng.below(16)
-      (u8(rng.below(3)), from, from + rng.below(9))
+    born = 1692 + rng.below(16)
+    life(born, List.filled_by(rng.below(5), _ => {
+      from = born + rng.below(20)
+      (u8(rng.below(3)), from, from + rng.below(14))
     }))
   })
 }

@@ -1,0 +1,94 @@
+// The chain that a player is marking.
+import ./chains { ends_with, is_from_witness }
+import ./challenge { Challenge }
+import ./lives { Life, Person }
+import ./search
+import ./telling { Link, Scene, could_learn, could_tell }
+
+pub type Attempt { pub readonly challenge: Challenge, pub readonly chain: List<Link> = [] }
+  // Whatever the player does, their chain keeps the rules.
+  claim @chain.is_empty()
+    or is_from_witness(@challenge.people.value, @challenge.story.event, @chain)
+
+pub type Hint =
+  | next(Person, total: Int)  // The best chain from here goes through them, and has `total` people.
+  | step_back
+
+pub fn Attempt.new(challenge: Challenge) -> Attempt { Attempt { challenge } }
+
+pub fn Attempt.life(self, person: Person) -> read Life { @challenge.people.value[person] }
+
+pub fn Attempt.link_of(self, person: Person) -> Link? {
+  @chain.first_where(link => link.person == person)
+}
+
+pub fn Attempt.is_solved(self) -> Bool {
+  claim result == ends_with(@chain, @challenge.target)
+
+  // The player can never beat the chain that's called shortest.
+  claim if result { @challenge.shortest.size <= @chain.size }
+
+  @chain.last() is some(link) and link.person == @challenge.target
+}
+
+// The chain is unfinished, the person isn't in it, and they could learn the story at this scene.
+pub spec fn Attempt.could_join(self, person: Person, scene: Scene) -> Bool {
+  people = @challenge.people.value
+  person < people.size
+    and not ends_with(@chain, @challenge.target)
+    and (every link in @chain { link.person != person })
+    and if @chain.last() is some(teller) {
+      teller.person < people.size
+        and could_tell(people[teller.person], teller.scene.year, people[person], scene)
+    } else {
+      scene == @challenge.story.event and could_learn(people[person], scene)
+    }
+}
+
+// Returns when and where the person would learn the story, if they can be marked next.
+pub fn Attempt.chance_for(self, person: Person) -> Scene? {
+  claim if result is some(scene) { @could_join(person, scene) }
+  claim every scene: Scene {
+    if @could_join(person, scene) { result is some(first) and first.year <= scene.year }
+  }
+
+  if @is_solved() or @link_of(person) is not none { return none }
+  if @chain.last() is some(teller) {
+    return telling.first_chance(@life(teller.person), teller.scene.year, @life(person))
+  }
+
+  event = @challenge.story.event
+  if telling.is_witness(@life(person), event) { event } else { none }
+}
+
+// Adds the person to the chain, or returns false if the story can't pass to them.
+pub fn Attempt.mark(edit self, person: Person) -> Bool {
+  claim every scene: Scene {
+    if (old self).could_join(person, scene) { result }
+  }
+
+  claim if result {
+    (old self).chance_for(person) is some(scene) and @chain == old @chain + [Link { person, scene }]
+  } else {
+    @chain == old @chain
+  }
+
+  scene = @chance_for(person) else return false
+  @chain.push(Link { person, scene })
+  true
+}
+
+// Takes the last person off the chain, and returns who that was.
+pub fn Attempt.take_back(edit self) -> Person? { @chain.pop()?.person }
+
+// Returns none once the challenge is solved.
+pub fn Attempt.hint(self) -> Hint? {
+  if @is_solved() { return none }
+  teller = @chain.last() else return :next(@challenge.shortest[0].person, @challenge.shortest.size)
+  rest =
+    search.shortest(@challenge.people.value, [teller], @challenge.target) else return :step_back
+
+  // A way that goes back through the chain can't be marked, and stepping back would beat it.
+  if rest[1..].any(link => @link_of(link.person) is not none) { return :step_back }
+  :next(rest[1].person, @chain.size + rest.size - 1)
+}

@@ -1,0 +1,60 @@
+import ./samples { story, village }
+
+fn after_marking(people: [Person]) -> Attempt {
+  challenge = Challenge.of(Frozen.of(village()), story(2)) else panic("it has a solution")
+  var attempt = Attempt.new(challenge)
+  for person in people { _ = attempt.mark(person) }
+  attempt
+}
+
+fn marked(attempt: Attempt) -> List<Person> { attempt.chain.map(link => link.person) }
+
+test "a chain begins with a witness who was old enough" {
+  expect marked(after_marking([1, 2, 3, 4])).is_empty()
+  expect marked(after_marking([0])) == [0]
+}
+
+test "each person learns the story at their first chance" {
+  attempt = after_marking([0, 1, 2, 4])
+  expect attempt.chain.map(link => link.scene.year) == [1707, 1708, 1751, 1790]
+  expect attempt.is_solved()
+}
+
+test "a stranger, or someone who's in the chain, can't be marked" {
+  expect marked(after_marking([0, 4, 1, 0, 1, 3])) == [0, 1]
+}
+
+test "people are taken back from the end" {
+  var attempt = after_marking([0, 2, 4])
+  expect attempt.take_back() == 4 and not attempt.is_solved()
+  expect attempt.take_back() == 2 and attempt.take_back() == 0 and attempt.take_back() is none
+}
+
+test "a hint gives the best next person, or says that the chain is a dead end" {
+  expect after_marking([]).hint() == :next(0, 3)
+  expect after_marking([0]).hint() == :next(2, 3)
+  expect after_marking([0, 1]).hint() == :next(2, 4)
+  expect after_marking([0, 3]).hint() == :step_back
+  expect after_marking([0, 2, 4]).hint() is none
+}
+
+test "hints lead to the end from any chain, in as many people as they promise" (
+  seed: u32,
+  place: u8,
+  picks: List<u8>,
+) {
+  challenge = Challenge.of(Frozen.of(samples.hamlet(seed)), story(place % 3)) else return
+  var attempt = Attempt.new(challenge), promised: Int? = none
+  for pick in picks { _ = attempt.mark(Int(pick) % 6) }
+  for _ in 0..12 {
+    match attempt.hint() else break {
+      :step_back => expect attempt.take_back() is not none and promised is none
+      :next(person, total) => {
+        expect attempt.mark(person) and (promised else total) == total
+        promised = total
+      }
+    }
+  }
+
+  expect attempt.is_solved() and (promised else attempt.chain.size) == attempt.chain.size
+}
