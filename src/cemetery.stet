@@ -5,11 +5,7 @@ import ./lives { Life }
 import ./stories
 import ./town
 
-pub type Cemetery {
-  pub readonly number: u32,
-  pub readonly people: Frozen<List<Life>>,
-  pub readonly challenges: List<Challenge>,
-}
+pub data Cemetery { number: u32, people: Frozen<List<Life>>, challenges: List<Challenge> }
 
 // A witness, someone who heard it from them, and the last lamplighter.
 const opening_chain_size = 3

@@ -1,0 +1,31 @@
+// The lives that are on the scroll, and which of them is selected.
+import ./lives { Life, Person }
+
+// `rows` is in order of birth, as the cemetery is.
+pub type Scroll { pub readonly rows: List<Person>, pub readonly position: Size = 0 }
+  where position < rows.size
+
+pub fn Scroll.new(people: [Life]) -> Scroll {
+  require not people.is_empty()
+
+  Scroll { rows: List.filled_by(people.size, person => person) }
+}
+
+pub fn Scroll.selected(self) -> Person { @rows[@position] }
+
+// Stops at either end.
+pub fn Scroll.move_by(edit self, step: Int) {
+  @position = (@position + step).clamp(0, @rows.size - 1)
+}
+
+// Moves to the nearest life that began at least that many years later, or earlier if it's negative.
+pub fn Scroll.move_years(edit self, people: [Life], years: Int) {
+  year = people[@selected()].born + years
+  position = if years > 0 {
+    @rows.partition_point(person => people[person].born < year)
+  } else {
+    @rows.partition_point(person => people[person].born <= year) - 1
+  }
+
+  @move_by(position - @position)
+}

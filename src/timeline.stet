@@ -1,0 +1,52 @@
+// Lays years out along the columns of a frame, and draws lifetimes there as bars.
+import extra/tui { Frame, Style }
+import ./ink
+import ./lives { Life }
+
+// The years from `start` up to `end` fill `width` columns, of which the first is `left`.
+pub data Timeline { start: Int, end: Int, left: Int, width: Size } where start < end
+
+pub fn Timeline.column(self, year: Int) -> Int {
+  @left + ((year - @start) * @width).floor_div(@end - @start)
+}
+
+// Even one year gets a cell.
+pub fn Timeline.draw_span(
+  self,
+  edit frame: Frame,
+  row: Int,
+  from: Int,
+  to: Int,
+  glyph: Str,
+  style: Style,
+) {
+  first = @column(from)
+  cells = max(@column(to + 1) - first, 1)
+  frame.put(first, row, glyph.repeat(cells), style)
+}
+
+// School and work are drawn over the homes, which last for the whole of a life in the town.
+pub fn Timeline.draw_life(self, edit frame: Frame, row: Int, life: Life) {
+  @draw_span(edit frame, row, life.born, life.died, "╌", ink.faint)
+  for stay in life.stays.sorted_by(stay => stay.role is :pupil | :teacher | :worker) {
+    @draw_span(edit frame, row, stay.from, stay.to, "━", ink.of_role(stay.role))
+  }
+}
+
+// Labels round years along the top row, with a faint line down from each.
+pub fn Timeline.draw_axis(self, edit frame: Frame) {
+  step = [10, 20, 50].first_where(years => years * @width >= 7 * (@end - @start)) else 100
+  for mark in @start.ceil_div(step)..@end.ceil_div(step) {
+    column = @column(mark * step)
+    if column + 2 <= @left + @width { frame.put(column - 2, 0, "{mark * step}", ink.faint) }
+    for row in 1..frame.rows { frame.put(column, row, "·", ink.faint) }
+  }
+}
+
+test "a bar covers its years, and no bar is too short to see" {
+  timeline = Timeline { start: 1700, end: 1720, left: 2, width: 10 }
+  var frame = Frame.new((12, 2))
+  timeline.draw_span(edit frame, 0, 1704, 1709, "#", ink.plain)
+  timeline.draw_span(edit frame, 1, 1718, 1718, "#", ink.plain)
+  expect frame.text().lines().map(line => line.trim_end()) == ["    ###", "           #"]
+}
