@@ -12,7 +12,11 @@ pub type Person = Size
 pub type Place = u8
 
 pub type Role = child | householder | lodger | elder | pupil | teacher | worker
-pub type Sex = female | male
+
+pub table Sex | they: Str | them: Str | their: Str {
+  female      | "she"     | "her"     | "her"
+  male        | "he"      | "him"     | "his"
+}
 
 // A run of years at one place. It includes both `from` and `to`.
 pub data Stay { place: Place, role: Role, from: Year, to: Year } where from <= to
@@ -29,3 +33,5 @@ pub data Life {
 } where born <= died and stays.all(stay => born <= stay.from and stay.to <= died)
 
 pub fn Life.name(self) -> Text { "{@given_name} {@surname}" }
+
+pub fn Stay.is_home(self) -> Bool { @role is :child | :householder | :lodger | :elder }

@@ -3,7 +3,7 @@ import ./lives { Place, Year, first_year, last_year }
 
 pub table Quarter | title: Str   | streets: [Str; 3] {
   waterside       | "Waterside"  | ["Ferry Lane", "Eel Row", "Quay Street"]
-  market          | "Market"     | ["High Street", "Pie Corner", "Glovers Yard"]
+  market          | "Market"     | ["High Street", "Pie Corner", "Glove Yard"]
   churchtown      | "Churchtown" | ["Bell Lane", "Yew Walk", "Friars Gate"]
   moorside        | "Moorside"   | ["Gorse Hill", "Drove Road", "Larks Rise"]
 }
@@ -37,7 +37,7 @@ fn institutions() -> List<Site> {
     trade("The Lifeboat", :waterside, "lifeboat hand", 5, 1860, last_year),
 
     school("Grammar School", :market, first_year, last_year),
-    trade("The Three Herons", :market, "inn servant", 6, first_year, last_year),
+    trade("The Three Herons", :market, "tapster", 6, first_year, last_year),
     trade("The Bakehouse", :market, "baker", 6, first_year, last_year),
     trade("The Tannery", :market, "tanner", 7, first_year, 1880),
     trade("The Apothecary", :market, "druggist", 3, 1620, last_year),
@@ -61,7 +61,7 @@ fn institutions() -> List<Site> {
     trade("The Forge", :moorside, "blacksmith", 5, first_year, 1948),
     trade("The Quarry", :moorside, "stonecutter", 8, first_year, 1965),
     trade("Weaving Sheds", :moorside, "weaver", 10, 1640, 1977),
-    trade("The Station", :moorside, "railway porter", 6, 1858, 1966),
+    trade("The Station", :moorside, "porter", 6, 1858, 1966),
   ]
 }
 

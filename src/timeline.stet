@@ -28,7 +28,7 @@ pub fn Timeline.draw_span(
 // School and work are drawn over the homes, which last for the whole of a life in the town.
 pub fn Timeline.draw_life(self, edit frame: Frame, row: Int, life: Life) {
   @draw_span(edit frame, row, life.born, life.died, "╌", ink.faint)
-  for stay in life.stays.sorted_by(stay => stay.role is :pupil | :teacher | :worker) {
+  for stay in life.stays.sorted_by(stay => not stay.is_home()) {
     @draw_span(edit frame, row, stay.from, stay.to, "━", ink.of_role(stay.role))
   }
 }

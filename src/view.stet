@@ -3,16 +3,34 @@ import extra/term_ui as ui
 import ./app { App }
 import ./bars
 import ./ink
+import ./memorial
+
+// A screen this wide has room for the memorial beside the scroll.
+const wide_columns = 120
 
 // This runs again after every key, so it changes the state only inside a handler.
 pub fn show(edit app: App) {
-  ui.with_size((_, rows) => {
-    ui.canvas((edit frame) => bars.draw(edit frame, app.people(), app.scroll))
-    movement_keys(edit app, max(rows - 2, 1))
+  ui.with_size((columns, _) => {
+    if columns >= wide_columns {
+      ui.row(height: :fill, () => {
+        scroll_area(edit app)
+        memorial.stone(app.people(), app.scroll.selected())
+      })
+    } else {
+      scroll_area(edit app)
+      memorial.plaque(app.people()[app.scroll.selected()])
+    }
   })
 
   ui.label(" ↑↓ lives  ←→ decades  q quit", style: ink.faint)
   if ui.is_pressed(:char('q')) { ui.quit() }
+}
+
+fn scroll_area(edit app: App) {
+  ui.with_size((_, rows) => {
+    ui.canvas((edit frame) => bars.draw(edit frame, app.people(), app.scroll))
+    movement_keys(edit app, max(rows - 2, 1))
+  })
 }
 
 fn movement_keys(edit app: App, page: Int) {

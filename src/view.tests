@@ -1,5 +1,6 @@
 // A Session runs the view with no terminal.
 import ./cemetery { Cemetery }
+import ./inscription
 import ./lives { Life }
 
 const up = "\x1b[A"
@@ -31,10 +32,20 @@ test "the scroll runs from the first life to the last" {
 
 test "a screen of any size can be drawn" {
   var player = Player.new()
-  for columns in [0, 1, 20, 28, 29, 60, 109, 110, 400] {
+  for columns in [0, 1, 20, 28, 29, 60, 119, 120, 400] {
     for rows in [0, 1, 2, 3, 8, 14, 200] {
       player.session.resize((columns, rows))
       expect player.press(end).lines().size <= rows
     }
+  }
+}
+
+test "every memorial shows all of its stays in full" {
+  set_time_limit(120s)
+  var player = Player.new(each((80, 24), (120, 24)))
+  for _ in 0..player.app.people().size {
+    screen = player.press(down)
+    expect screen.contains(inscription.heading(player.selected()))
+    for stay in player.selected().stays { expect screen.contains(inscription.stay_line(stay)) }
   }
 }
