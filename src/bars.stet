@@ -1,14 +1,56 @@
 // Draws the scroll of lifetimes.
 import extra/tui { Frame }
 import ./ink
+import ./inscription
 import ./lives { Life, Person }
 import ./scroll { Scroll }
 import ./timeline { Timeline }
 
+// The width of the words to the left of the bars, at each zoom.
+const cohort_columns = 16
 const name_columns = 26
+const stay_columns = 45
 
+const shades = ["░", "▒", "▓", "█"]
+
+// The top row is for the years.
 pub fn draw(edit frame: Frame, people: [Life], scroll: Scroll) {
   if frame.rows < 2 { return }
+  match scroll.zoom {
+    :centuries => draw_centuries(edit frame, people, scroll)
+    :lifetimes => draw_lifetimes(edit frame, people, scroll)
+    :memorials => draw_memorials(edit frame, people, scroll)
+  }
+
+  draw_scrollbar(edit frame, scroll)
+}
+
+// The whole scroll fits on the screen. A row is shaded by how many of its people were alive.
+fn draw_centuries(edit frame: Frame, people: [Life], scroll: Scroll) {
+  timeline = Timeline {
+    start: lives.first_year,
+    end: lives.last_year + 1,
+    left: cohort_columns,
+    width: max(frame.columns - cohort_columns - 2, 0),
+  }
+
+  timeline.draw_axis(edit frame)
+  for index, cohort in scroll.rows.chunks(scroll.lives_per_row(frame.rows - 1)) {
+    row = index + 1
+    is_selected = cohort.has(scroll.selected())
+    label = " b. {people[cohort[0]].born}–{people[cohort[cohort.size - 1]].born} "
+    frame.put(0, row, label, if is_selected { ink.selected } else { ink.faint })
+    for cell in 0..timeline.width {
+      (from, to) = timeline.years_in(cell)
+      alive = cohort.count(person => people[person].born <= to and from <= people[person].died)
+      if alive == 0 { continue }
+      shade = shades[(alive * shades.size).ceil_div(cohort.size) - 1]
+      frame.put(timeline.left + cell, row, shade, if is_selected { ink.plain } else { ink.faint })
+    }
+  }
+}
+
+fn draw_lifetimes(edit frame: Frame, people: [Life], scroll: Scroll) {
   first = first_visible(scroll.position, scroll.rows.size, frame.rows - 1)
   visible = scroll.rows[first..].first_items(frame.rows - 1)
   timeline =
@@ -17,8 +59,33 @@ pub fn draw(edit frame: Frame, people: [Life], scroll: Scroll) {
   for index, person in visible {
     draw_person(edit frame, index + 1, timeline, people[person], person == scroll.selected())
   }
+}
 
-  draw_scrollbar(edit frame, scroll)
+// Each stay has a row of its own. The selected person is at the top.
+fn draw_memorials(edit frame: Frame, people: [Life], scroll: Scroll) {
+  var visible = List<Person>(), height = 1
+  for person in scroll.rows[scroll.position..] {
+    if height >= frame.rows { break }
+    visible.push(person)
+    height += people[person].stays.size + 2
+  }
+
+  timeline =
+    fit_timeline(frame, stay_columns, people[visible[0]], people[visible[visible.size - 1]])
+  timeline.draw_axis(edit frame)
+  var row = 1
+  for person in visible {
+    life = people[person]
+    draw_person(edit frame, row, timeline, life, person == scroll.selected())
+    frame.put(stay_columns - 12, row, "{life.born}–{life.died}", ink.strong)
+    for stay in inscription.listed_stays(life) {
+      row += 1
+      frame.put(5, row, inscription.stay_line(stay), ink.of_role(stay.role))
+      timeline.draw_span(edit frame, row, stay.from, stay.to, "■", ink.of_role(stay.role))
+    }
+
+    row += 2
+  }
 }
 
 // Keeps the selection in the middle, except near the ends.

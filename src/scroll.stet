@@ -1,9 +1,15 @@
 // The lives that are on the scroll, and which of them is selected.
 import ./lives { Life, Person }
 
+// How much of the scroll is on the screen, from the farthest view to the closest.
+pub type Zoom = centuries | lifetimes | memorials
+
 // `rows` is in order of birth, as the cemetery is.
-pub type Scroll { pub readonly rows: List<Person>, pub readonly position: Size = 0 }
-  where position < rows.size
+pub type Scroll {
+  pub readonly rows: List<Person>,
+  pub readonly position: Size = 0,
+  pub readonly zoom: Zoom = :lifetimes,
+} where position < rows.size
 
 pub fn Scroll.new(people: [Life]) -> Scroll {
   require not people.is_empty()
@@ -28,4 +34,17 @@ pub fn Scroll.move_years(edit self, people: [Life], years: Int) {
   }
 
   @move_by(position - @position)
+}
+
+pub fn Scroll.zoom_in(edit self) {
+  @zoom = if @zoom is :centuries { :lifetimes } else { :memorials }
+}
+
+pub fn Scroll.zoom_out(edit self) {
+  @zoom = if @zoom is :memorials { :lifetimes } else { :centuries }
+}
+
+// How many lives share a row of the screen, when there's room for that many rows.
+pub fn Scroll.lives_per_row(self, room: Size) -> Size {
+  if @zoom is :centuries { @rows.size.ceil_div(max(room, 1)) } else { 1 }
 }

@@ -10,6 +10,12 @@ pub fn Timeline.column(self, year: Int) -> Int {
   @left + ((year - @start) * @width).floor_div(@end - @start)
 }
 
+// Returns the first and last years in a cell, which is counted from `left`.
+pub fn Timeline.years_in(self, cell: Size) -> (Int, Int) {
+  from = @start + cell * (@end - @start) / @width
+  (from, max(from, @start + (cell + 1) * (@end - @start) / @width - 1))
+}
+
 // Even one year gets a cell.
 pub fn Timeline.draw_span(
   self,

@@ -18,28 +18,32 @@ pub fn show(edit app: App) {
       })
     } else {
       scroll_area(edit app)
-      memorial.plaque(app.people()[app.scroll.selected()])
+      if app.scroll.zoom is not :memorials { memorial.plaque(app.people()[app.scroll.selected()]) }
     }
   })
 
-  ui.label(" ↑↓ lives  ←→ decades  q quit", style: ink.faint)
+  ui.label(" ↑↓ lives  ←→ decades  +- zoom  q quit", style: ink.faint)
   if ui.is_pressed(:char('q')) { ui.quit() }
 }
 
 fn scroll_area(edit app: App) {
   ui.with_size((_, rows) => {
     ui.canvas((edit frame) => bars.draw(edit frame, app.people(), app.scroll))
-    movement_keys(edit app, max(rows - 2, 1))
+    movement_keys(edit app, max(rows - 1, 1))
   })
 }
 
-fn movement_keys(edit app: App, page: Int) {
-  if ui.is_pressed(:up) or ui.is_pressed(:char('k')) { app.scroll.move_by(-1) }
-  if ui.is_pressed(:down) or ui.is_pressed(:char('j')) { app.scroll.move_by(1) }
+fn movement_keys(edit app: App, room: Size) {
+  step = app.scroll.lives_per_row(room)
+  page = if app.scroll.zoom is :memorials { 5 } else { step * room }
+  if ui.is_pressed(:up) or ui.is_pressed(:char('k')) { app.scroll.move_by(-step) }
+  if ui.is_pressed(:down) or ui.is_pressed(:char('j')) { app.scroll.move_by(step) }
   if ui.is_pressed(:page_up) { app.scroll.move_by(-page) }
   if ui.is_pressed(:page_down) { app.scroll.move_by(page) }
   if ui.is_pressed(:home) { app.scroll.move_by(-app.scroll.rows.size) }
   if ui.is_pressed(:end) { app.scroll.move_by(app.scroll.rows.size) }
   if ui.is_pressed(:left) { app.move_years(-10) }
   if ui.is_pressed(:right) { app.move_years(10) }
+  if ui.is_pressed(:char('+')) or ui.is_pressed(:char('=')) { app.scroll.zoom_in() }
+  if ui.is_pressed(:char('-')) { app.scroll.zoom_out() }
 }

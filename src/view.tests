@@ -32,6 +32,7 @@ test "the scroll runs from the first life to the last" {
 
 test "a screen of any size can be drawn" {
   var player = Player.new()
+  _ = player.press(each("-", "", "+"))
   for columns in [0, 1, 20, 28, 29, 60, 119, 120, 400] {
     for rows in [0, 1, 2, 3, 8, 14, 200] {
       player.session.resize((columns, rows))
@@ -47,5 +48,21 @@ test "every memorial shows all of its stays in full" {
     screen = player.press(down)
     expect screen.contains(inscription.heading(player.selected()))
     for stay in player.selected().stays { expect screen.contains(inscription.stay_line(stay)) }
+  }
+}
+
+test "zooming out shows every century, and a step then passes many lives" {
+  var player = Player.new()
+  screen = player.press("-")
+  expect ["1600", "1700", "1800", "1900", "b. 1530", "–1960"].all(text => screen.contains(text))
+  _ = player.press(down)
+  expect player.app.scroll.position > 100
+}
+
+test "zooming in shows the stays of several people" {
+  var player = Player.new()
+  screen = player.press("-+++")
+  for life in player.app.people()[..2] {
+    for stay in life.stays { expect screen.contains(inscription.stay_line(stay)) }
   }
 }
