@@ -16,6 +16,8 @@ pub type Hint =
 
 pub fn Attempt.new(challenge: Challenge) -> Attempt { Attempt { challenge } }
 
+pub fn Attempt.people(self) -> [Life] { @challenge.people.value }
+
 pub fn Attempt.life(self, person: Person) -> read Life { @challenge.people.value[person] }
 
 pub fn Attempt.link_of(self, person: Person) -> Link? {

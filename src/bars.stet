@@ -1,5 +1,7 @@
 // Draws the scroll of lifetimes.
 import extra/tui { Frame }
+import ./advice
+import ./attempt { Attempt }
 import ./ink
 import ./inscription
 import ./lives { Life, Person }
@@ -14,19 +16,20 @@ const stay_columns = 45
 const shades = ["░", "▒", "▓", "█"]
 
 // The top row is for the years.
-pub fn draw(edit frame: Frame, people: [Life], scroll: Scroll) {
+pub fn draw(edit frame: Frame, attempt: Attempt, scroll: Scroll) {
   if frame.rows < 2 { return }
   match scroll.zoom {
-    :centuries => draw_centuries(edit frame, people, scroll)
-    :lifetimes => draw_lifetimes(edit frame, people, scroll)
-    :memorials => draw_memorials(edit frame, people, scroll)
+    :centuries => draw_centuries(edit frame, attempt, scroll)
+    :lifetimes => draw_lifetimes(edit frame, attempt, scroll)
+    :memorials => draw_memorials(edit frame, attempt, scroll)
   }
 
   draw_scrollbar(edit frame, scroll)
 }
 
 // The whole scroll fits on the screen. A row is shaded by how many of its people were alive.
-fn draw_centuries(edit frame: Frame, people: [Life], scroll: Scroll) {
+fn draw_centuries(edit frame: Frame, attempt: Attempt, scroll: Scroll) {
+  people = attempt.people()
   timeline = Timeline {
     start: lives.first_year,
     end: lives.last_year + 1,
@@ -47,22 +50,35 @@ fn draw_centuries(edit frame: Frame, people: [Life], scroll: Scroll) {
       shade = shades[(alive * shades.size).ceil_div(cohort.size) - 1]
       frame.put(timeline.left + cell, row, shade, if is_selected { ink.plain } else { ink.faint })
     }
+
+    for link in attempt.chain {
+      if cohort.has(link.person) {
+        timeline.draw_knowing(edit frame, row, link.scene.year, people[link.person].died)
+      }
+    }
+
+    target = attempt.challenge.target
+    if cohort.has(target) {
+      frame.put(timeline.column(people[target].died), row, "★", ink.target)
+    }
   }
 }
 
-fn draw_lifetimes(edit frame: Frame, people: [Life], scroll: Scroll) {
+fn draw_lifetimes(edit frame: Frame, attempt: Attempt, scroll: Scroll) {
+  people = attempt.people()
   first = first_visible(scroll.position, scroll.rows.size, frame.rows - 1)
   visible = scroll.rows[first..].first_items(frame.rows - 1)
   timeline =
     fit_timeline(frame, name_columns, people[visible[0]], people[visible[visible.size - 1]])
   timeline.draw_axis(edit frame)
   for index, person in visible {
-    draw_person(edit frame, index + 1, timeline, people[person], person == scroll.selected())
+    draw_person(edit frame, index + 1, timeline, attempt, person, person == scroll.selected())
   }
 }
 
 // Each stay has a row of its own. The selected person is at the top.
-fn draw_memorials(edit frame: Frame, people: [Life], scroll: Scroll) {
+fn draw_memorials(edit frame: Frame, attempt: Attempt, scroll: Scroll) {
+  people = attempt.people()
   var visible = List<Person>(), height = 1
   for person in scroll.rows[scroll.position..] {
     if height >= frame.rows { break }
@@ -76,7 +92,7 @@ fn draw_memorials(edit frame: Frame, people: [Life], scroll: Scroll) {
   var row = 1
   for person in visible {
     life = people[person]
-    draw_person(edit frame, row, timeline, life, person == scroll.selected())
+    draw_person(edit frame, row, timeline, attempt, person, person == scroll.selected())
     frame.put(stay_columns - 12, row, "{life.born}–{life.died}", ink.strong)
     for stay in inscription.listed_stays(life) {
       row += 1
@@ -100,10 +116,35 @@ fn fit_timeline(frame: Frame, left: Size, eldest: Life, youngest: Life) -> Timel
   Timeline { start, end: start + years, left, width: max(frame.columns - left - 2, 0) }
 }
 
-fn draw_person(edit frame: Frame, row: Int, timeline: Timeline, life: Life, is_selected: Bool) {
-  style = if is_selected { ink.selected } else { ink.plain }
-  frame.put(2, row, " {life.name()} ", style)
+fn draw_person(
+  edit frame: Frame,
+  row: Int,
+  timeline: Timeline,
+  attempt: Attempt,
+  person: Person,
+  is_selected: Bool,
+) {
+  life = attempt.life(person)
   timeline.draw_life(edit frame, row, life)
+  var style = ink.plain
+  if attempt.link_of(person) is some(link) {
+    style = ink.story
+    frame.put(0, row, "●", style)
+    timeline.draw_knowing(edit frame, row, link.scene.year, life.died)
+  } else if attempt.chance_for(person) is some(scene) {
+    style = ink.chance
+    frame.put(0, row, "▸", style)
+    frame.put(timeline.column(scene.year), row, "◆", ink.story)
+  }
+
+  if person == attempt.challenge.target {
+    style = ink.target
+    frame.put(1, row, "★", style)
+  } else if advice.met_target(attempt, person) {
+    frame.put(1, row, "☆", ink.target)
+  }
+
+  frame.put(2, row, " {life.name()} ", if is_selected { ink.selected } else { style })
 }
 
 fn draw_scrollbar(edit frame: Frame, scroll: Scroll) {

@@ -7,6 +7,8 @@ pub const faint = Style { dim: true }
 pub const strong = Style { bold: true }
 pub const selected = Style { reverse: true, bold: true }
 pub const story = Style { color: :yellow, bold: true }
+pub const chance = Style { color: :yellow }
+pub const target = Style { color: :blue, bold: true }
 pub const refusal = Style { color: :red }
 
 pub const home = Style { color: :green }

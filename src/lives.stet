@@ -35,3 +35,11 @@ pub data Life {
 pub fn Life.name(self) -> Text { "{@given_name} {@surname}" }
 
 pub fn Stay.is_home(self) -> Bool { @role is :child | :householder | :lodger | :elder }
+
+pub fn Stay.includes(self, place: Place, year: Year) -> Bool {
+  @place == place and @from <= year <= @to
+}
+
+pub fn Stay.overlaps(self, other: Stay) -> Bool {
+  @place == other.place and @from <= other.to and other.from <= @to
+}

@@ -48,3 +48,8 @@ pub fn Scroll.zoom_out(edit self) {
 pub fn Scroll.lives_per_row(self, room: Size) -> Size {
   if @zoom is :centuries { @rows.size.ceil_div(max(room, 1)) } else { 1 }
 }
+
+// Selects the person, or else the next on the scroll to be born, or else the last.
+pub fn Scroll.select(edit self, person: Person) {
+  @move_by(@rows.partition_point(row => row < person) - @position)
+}

@@ -35,7 +35,7 @@ pub fn is_witness(life: Life, event: Scene) -> Bool {
   claim result == could_learn(life, event)
 
   event.year >= life.born + remembering_age
-    and life.stays.any(stay => stay.place == event.place and stay.from <= event.year <= stay.to)
+    and life.stays.any(stay => stay.includes(event.place, event.year))
 }
 
 // Returns the first chance that the teller had to pass the story on. No later one is better, since
@@ -72,7 +72,7 @@ fn last_meeting(one: Life, other: Life) -> Scene? {
   var meetings = List<Scene>()
   for a in one.stays {
     for b in other.stays {
-      if a.place == b.place and a.from <= b.to and b.from <= a.to {
+      if a.overlaps(b) {
         meetings.push(Scene { place: a.place, year: min(a.to, b.to) })
       }
     }

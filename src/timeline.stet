@@ -39,6 +39,11 @@ pub fn Timeline.draw_life(self, edit frame: Frame, row: Int, life: Life) {
   }
 }
 
+// Marks the years in which someone knew the story.
+pub fn Timeline.draw_knowing(self, edit frame: Frame, row: Int, from: Int, to: Int) {
+  @draw_span(edit frame, row, from, to, "■", ink.story)
+}
+
 // Labels round years along the top row, with a faint line down from each.
 pub fn Timeline.draw_axis(self, edit frame: Frame) {
   step = [10, 20, 50].first_where(years => years * @width >= 7 * (@end - @start)) else 100

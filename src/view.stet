@@ -1,6 +1,8 @@
 // What the screen shows, and what each key does.
 import extra/term_ui as ui
+import ./advice
 import ./app { App }
+import ./banner
 import ./bars
 import ./ink
 import ./memorial
@@ -10,7 +12,13 @@ const wide_columns = 120
 
 // This runs again after every key, so it changes the state only inside a handler.
 pub fn show(edit app: App) {
+  ui.intercept_keys(_ => {
+    app.notice = none
+    false
+  })
+
   ui.with_size((columns, _) => {
+    banner.show(app.attempt(), columns)
     if columns >= wide_columns {
       ui.row(height: :fill, () => {
         scroll_area(edit app)
@@ -22,13 +30,29 @@ pub fn show(edit app: App) {
     }
   })
 
-  ui.label(" ↑↓ lives  ←→ decades  +- zoom  q quit", style: ink.faint)
+  status_line(app)
+  ui.label(" ↑↓←→ move  +- zoom  Enter mark  u undo  q quit", style: ink.faint)
+  if ui.is_pressed(:enter) { app.mark() }
+  if ui.is_pressed(:backspace) or ui.is_pressed(:char('u')) { app.take_back() }
+  if ui.is_pressed(:char('t')) { app.go_to_target() }
+  if ui.is_pressed(:char('c')) { app.go_to_teller() }
   if ui.is_pressed(:char('q')) { ui.quit() }
+}
+
+fn status_line(app: App) {
+  person = app.scroll.selected()
+  verdict = advice.verdict(app.attempt(), person)
+  match app.notice {
+    some(:refused) => ui.label(" ✗ {verdict}", style: ink.refusal)
+    none if app.attempt().chance_for(person) is not none =>
+      ui.label(" ▸ {verdict}", style: ink.story)
+    none => ui.label("   {verdict}")
+  }
 }
 
 fn scroll_area(edit app: App) {
   ui.with_size((_, rows) => {
-    ui.canvas((edit frame) => bars.draw(edit frame, app.people(), app.scroll))
+    ui.canvas((edit frame) => bars.draw(edit frame, app.attempt(), app.scroll))
     movement_keys(edit app, max(rows - 1, 1))
   })
 }

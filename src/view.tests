@@ -6,6 +6,7 @@ import ./lives { Life }
 const up = "\x1b[A"
 const down = "\x1b[B"
 const right = "\x1b[C"
+const home = "\x1b[H"
 const end = "\x1b[F"
 
 type Player { app: App, session: ui.Session }
@@ -25,7 +26,7 @@ fn Player.selected(self) -> read Life { @app.people()[@app.scroll.selected()] }
 test "the scroll runs from the first life to the last" {
   var player = Player.new()
   people = copy player.app.people()
-  expect player.press(up).contains(people[0].name())
+  expect player.press(home + up).contains(people[0].name())
   expect player.press(down + right).contains("1560") and player.selected().born == 1540
   expect player.press(end).contains(people[people.size - 1].name())
 }
@@ -44,6 +45,7 @@ test "a screen of any size can be drawn" {
 test "every memorial shows all of its stays in full" {
   set_time_limit(120s)
   var player = Player.new(each((80, 24), (120, 24)))
+  _ = player.press(home)
   for _ in 0..player.app.people().size {
     screen = player.press(down)
     expect screen.contains(inscription.heading(player.selected()))
@@ -53,7 +55,7 @@ test "every memorial shows all of its stays in full" {
 
 test "zooming out shows every century, and a step then passes many lives" {
   var player = Player.new()
-  screen = player.press("-")
+  screen = player.press(home + "-")
   expect ["1600", "1700", "1800", "1900", "b. 1530", "–1960"].all(text => screen.contains(text))
   _ = player.press(down)
   expect player.app.scroll.position > 100
@@ -61,8 +63,21 @@ test "zooming out shows every century, and a step then passes many lives" {
 
 test "zooming in shows the stays of several people" {
   var player = Player.new()
-  screen = player.press("-+++")
+  screen = player.press(home + "-+++")
   for life in player.app.people()[..2] {
     for stay in life.stays { expect screen.contains(inscription.stay_line(stay)) }
   }
+}
+
+test "Enter marks a witness, and u takes them back" {
+  var player = Player.new()
+  expect player.press("").contains("Who saw it, in 1852 at Quay School?")
+  expect player.press("\r").contains("{player.selected().given_name} 1852 → ?")
+  expect player.press("u").contains("0 marked, shortest 3")
+}
+
+test "a refusal is shown until the next key" {
+  var player = Player.new()
+  expect player.press("t\r").contains("✗ Not a witness.") and player.app.attempt().chain.is_empty()
+  expect not player.press(down).contains("✗")
 }

@@ -28,9 +28,9 @@ fn main() {
   :started(child) = exec.start(program, options) else panic("it didn't start")
   terminal = Exec.stream(child, :input) else panic("it has no terminal")
   var screen = tui.Pane.new(80, 24, 0)
-  wait_for(terminal, edit screen, "1540")
-  terminal.add("\x1b[F".bytes)
-  wait_for(terminal, edit screen, "2000")
+  wait_for(terminal, edit screen, "The Great Flood")
+  terminal.add("\r".bytes)
+  wait_for(terminal, edit screen, "1 marked")
   terminal.add("q".bytes)
 
   // Read to the end, since it can't end while the terminal's buffer is full.

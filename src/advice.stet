@@ -1,0 +1,60 @@
+// What the game tells the player about their task, and about the person they've selected.
+import ./attempt { Attempt }
+import ./challenge { Challenge }
+import ./lives { Life, Person }
+import ./places { site }
+import ./telling { Link, Scene }
+
+pub fn target_title(challenge: Challenge) -> Text { "the last {site(challenge.story.last_of).job}" }
+
+pub fn when_and_where(scene: Scene) -> Text { "in {scene.year} at {site(scene.place).name}" }
+
+// Says how the story could reach this person next, or why it can't.
+pub fn verdict(attempt: Attempt, person: Person) -> Text {
+  life = attempt.life(person)
+  verb = if attempt.chain.is_empty() or attempt.chain[0].person == person { "Saw" } else { "Heard" }
+  if attempt.link_of(person) is some(link) {
+    return "{verb} it {when_and_where(link.scene)}, and is in your chain."
+  }
+
+  event = attempt.challenge.story.event
+  chance = attempt.chance_for(person)
+  teller = attempt.chain.last() else {
+    if chance is none { return no_witness(life, event) }
+    return "Saw it {when_and_where(event)}, aged {event.year - life.born}. Enter begins with {life.sex.them}."
+  }
+
+  teller_name = attempt.life(teller.person).given_name
+  scene = chance else return no_listener(attempt.life(teller.person), teller, life)
+  "{teller_name} could tell {life.sex.them} {when_and_where(scene)}. Enter marks {life.sex.them}."
+}
+
+fn no_witness(life: Life, event: Scene) -> Text {
+  if life.stays.any(stay => stay.includes(event.place, event.year)) {
+    "Was there, but at {event.year - life.born} was too young to remember it."
+  } else {
+    "Not a witness. Begin with someone who was at {site(event.place).name} in {event.year}."
+  }
+}
+
+fn no_listener(teller: Life, link: Link, listener: Life) -> Text {
+  name = teller.given_name
+  match telling.obstacle(teller, link.scene.year, listener) {
+    :lives_apart => "Was never alive at the same time as {name}."
+    :never_met => "Never shared a place with {name} in the same year."
+    :before_learning(last) => "Last met {name} in {last.year}, but {teller.sex.they} can only tell it after {link.scene.year}."
+    :too_young(last) => "Last met {name} in {last.year}, but at {last.year - listener.born} was too young to remember."
+  }
+}
+
+// A clue to the end of the chain: this person could tell the target, if they knew in time.
+pub fn met_target(attempt: Attempt, person: Person) -> Bool {
+  life = attempt.life(person)
+  target = attempt.challenge.target
+  person != target
+    and telling.first_chance(
+      life,
+      min(life.born + telling.remembering_age, life.died),
+      attempt.life(target),
+    ) is not none
+}
