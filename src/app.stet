@@ -1,6 +1,8 @@
 // The state of the game, and what the player can do to it. This knows nothing about the terminal.
 import ./attempt { Attempt }
 import ./cemetery { Cemetery }
+import ./inscription
+import ./lens { Lens }
 import ./lives { Life, Person }
 import ./scroll { Scroll }
 
@@ -13,6 +15,7 @@ pub data App {
   attempts: List<Attempt>,
   story: Size = 0,
   scroll: Scroll,
+  lens: Lens = :everyone,
   notice: Notice? = none,
 }
 
@@ -33,29 +36,40 @@ pub fn App.attempt(self) -> read Attempt { @attempts[@story] }
 
 pub fn App.move_years(edit self, years: Int) { @scroll.move_years(@cemetery.people.value, years) }
 
-fn App.go_to(edit self, person: Person) { @scroll.select(person) }
+pub fn App.look_through(edit self, lens: Lens) {
+  @lens = lens
+  @scroll.show(lens.rows(@attempt()))
+}
+
+// Shows everyone who was ever at one of the selected person's places, by its number on their
+// memorial.
+pub fn App.look_at_stay(edit self, number: Int) {
+  stay = inscription.listed_stays(@people()[@scroll.selected()]).get(number - 1) else return
+  @look_through(:place(stay.place))
+}
+
+fn App.go_to(edit self, person: Person) {
+  if not @scroll.rows.has(person) { @look_through(:everyone) }
+  @scroll.select(person)
+}
 
 pub fn App.go_to_target(edit self) { @go_to(@attempt().challenge.target) }
 
 // Selects the last person in the chain, or the eldest witness if it's empty.
 pub fn App.go_to_teller(edit self) {
-  if @attempt().chain.last() is some(link) { return @go_to(link.person) }
-  @go_to(@everyone_who(person => @attempt().chance_for(person) is not none)[0])
-}
-
-fn App.everyone_who(self, is_wanted: fn(Person) -> Bool) -> List<Person> {
-  var found = List<Person>()
-  for person in 0..@people().size {
-    if is_wanted(person) { found.push(person) }
-  }
-
-  found
+  @go_to(@attempt().chain.last()?.person else Lens.listeners.rows(@attempt())[0])
 }
 
 pub fn App.mark(edit self) {
-  if not @attempts[@story].mark(@scroll.selected()) { @notice = :refused }
+  if @attempts[@story].mark(@scroll.selected()) {
+    @look_through(:listeners)
+  } else {
+    @notice = :refused
+  }
 }
 
 pub fn App.take_back(edit self) {
-  if @attempts[@story].take_back() is some(person) { @go_to(person) }
+  person = @attempts[@story].take_back() else return
+  @look_through(:listeners)
+  @go_to(person)
 }

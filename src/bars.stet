@@ -5,6 +5,7 @@ import ./attempt { Attempt }
 import ./ink
 import ./inscription
 import ./lives { Life, Person }
+import ./memorial
 import ./scroll { Scroll }
 import ./timeline { Timeline }
 
@@ -94,9 +95,10 @@ fn draw_memorials(edit frame: Frame, attempt: Attempt, scroll: Scroll) {
     life = people[person]
     draw_person(edit frame, row, timeline, attempt, person, person == scroll.selected())
     frame.put(stay_columns - 12, row, "{life.born}–{life.died}", ink.strong)
-    for stay in inscription.listed_stays(life) {
+    for index, stay in inscription.listed_stays(life) {
       row += 1
-      frame.put(5, row, inscription.stay_line(stay), ink.of_role(stay.role))
+      number: Int? = if person == scroll.selected() { index + 1 } else { none }
+      frame.put_row(1, row, memorial.stay_runs(attempt, person, number, stay))
       timeline.draw_span(edit frame, row, stay.from, stay.to, "■", ink.of_role(stay.role))
     }
 

@@ -6,6 +6,7 @@ pub const plain = Style {}
 pub const faint = Style { dim: true }
 pub const strong = Style { bold: true }
 pub const selected = Style { reverse: true, bold: true }
+pub const bar = Style { reverse: true, dim: true }
 pub const story = Style { color: :yellow, bold: true }
 pub const chance = Style { color: :yellow }
 pub const target = Style { color: :blue, bold: true }

@@ -1,18 +1,21 @@
 // Shows a memorial, either beside the scroll or below it.
 import extra/term_ui as ui
-import extra/tui { Style }
+import extra/tui { Run, Style }
+import ./attempt { Attempt }
 import ./ink
 import ./inscription
-import ./lives { Life, Person }
+import ./lives { Person, Stay }
 
-const stone_columns = 50
+pub const stone_columns = 50
+pub const max_stone_rows = 15
 const home_columns = 38
 
 // Room for the most homes that anyone has, so that the scroll above keeps its height.
 const plaque_rows = 4
 
-pub fn stone(people: [Life], person: Person) {
-  life = people[person]
+// The digits act on the selected person, so only their stays are numbered.
+pub fn stone(attempt: Attempt, person: Person, is_selected: Bool) {
+  life = attempt.life(person)
   ui.column(width: :fixed(stone_columns), () => {
     ui.label("╭{"─".repeat(stone_columns - 2)}╮", style: ink.faint)
     ui.column(padding: (2, 0), () => {
@@ -22,17 +25,18 @@ pub fn stone(people: [Life], person: Person) {
         style: Style { italic: true },
         align: :center,
       )
-      ui.text(inscription.family(people, life), style: ink.faint, align: :center)
+      ui.text(inscription.family(attempt.people(), life), style: ink.faint, align: :center)
       ui.label("")
-      stay_lines(life, homes: true)
-      stay_lines(life, homes: false)
+      stay_lines(attempt, person, homes: true, is_numbered: is_selected)
+      stay_lines(attempt, person, homes: false, is_numbered: is_selected)
     })
 
     ui.label("╰{"─".repeat(stone_columns - 2)}╯", style: ink.faint)
   })
 }
 
-pub fn plaque(life: Life) {
+pub fn plaque(attempt: Attempt, person: Person) {
+  life = attempt.life(person)
   ui.row(() => {
     ui.label("── ", style: ink.faint)
     ui.label("{inscription.heading(life)} ", style: ink.strong)
@@ -44,18 +48,36 @@ pub fn plaque(life: Life) {
 
   ui.row(() => {
     ui.column(width: :fixed(home_columns), () => {
-      stay_lines(life, homes: true)
+      stay_lines(attempt, person, homes: true)
       for _ in life.stays.count(stay => stay.is_home())..plaque_rows { ui.label("") }
     })
 
-    ui.column(width: :fill, () => stay_lines(life, homes: false))
+    ui.column(width: :fill, () => stay_lines(attempt, person, homes: false))
   })
 }
 
-fn stay_lines(life: Life, homes: Bool) {
-  for stay in inscription.listed_stays(life) {
+fn stay_lines(attempt: Attempt, person: Person, homes: Bool, is_numbered: Bool = true) {
+  for index, stay in inscription.listed_stays(attempt.life(person)) {
+    number: Int? = if is_numbered { index + 1 } else { none }
     if stay.is_home() == homes {
-      ui.label(inscription.stay_line(stay), style: ink.of_role(stay.role))
+      ui.styled_text(stay_runs(attempt, person, number, stay), wraps: false)
     }
   }
+}
+
+// A stay, after its key and the marks that say whether the teller or the target was there too.
+pub fn stay_runs(attempt: Attempt, person: Person, number: Int?, stay: Stay) -> List<Run> {
+  with_teller =
+    attempt.chain.last() is some(teller) and is_shared(attempt, person, stay, teller.person)
+  with_target = is_shared(attempt, person, stay, attempt.challenge.target)
+  [
+    Run { text: if with_teller { "●" } else { " " }, style: ink.story },
+    Run { text: if with_target { "☆" } else { " " }, style: ink.target },
+    Run { text: if number is some(key) { "{key} " } else { "  " }, style: ink.faint },
+    Run { text: inscription.stay_line(stay), style: ink.of_role(stay.role) },
+  ]
+}
+
+fn is_shared(attempt: Attempt, person: Person, stay: Stay, other: Person) -> Bool {
+  person != other and attempt.life(other).stays.any(theirs => theirs.overlaps(stay))
 }

@@ -53,3 +53,12 @@ pub fn Scroll.lives_per_row(self, room: Size) -> Size {
 pub fn Scroll.select(edit self, person: Person) {
   @move_by(@rows.partition_point(row => row < person) - @position)
 }
+
+// Puts other lives on the scroll, and keeps the selection as near as it can.
+pub fn Scroll.show(edit self, take rows: List<Person>) {
+  require not rows.is_empty()
+
+  person = @selected()
+  self = Scroll { rows, zoom: @zoom }
+  @select(person)
+}

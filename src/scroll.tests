@@ -20,3 +20,14 @@ test "moving by years goes at least that far, if it can" {
 
   expect years == [1730, 1740, 1780, 1780, 1740, 1701, 1690]
 }
+
+test "other rows keep the selection, or the nearest to it" {
+  var scroll = Scroll.new(village())
+  scroll.select(2)
+  scroll.show([1, 2, 4])
+  expect scroll.selected() == 2
+  scroll.show([0, 3, 4])
+  expect scroll.selected() == 3
+  scroll.show([0, 1])
+  expect scroll.selected() == 1
+}

@@ -19,24 +19,50 @@ pub fn show(edit app: App) {
 
   ui.with_size((columns, _) => {
     banner.show(app.attempt(), columns)
+    lens_line(app)
     if columns >= wide_columns {
       ui.row(height: :fill, () => {
         scroll_area(edit app)
-        memorial.stone(app.people(), app.scroll.selected())
+        side_panel(app)
       })
     } else {
       scroll_area(edit app)
-      if app.scroll.zoom is not :memorials { memorial.plaque(app.people()[app.scroll.selected()]) }
+      if app.scroll.zoom is not :memorials { memorial.plaque(app.attempt(), app.scroll.selected()) }
     }
   })
 
   status_line(app)
-  ui.label(" ↑↓←→ move  +- zoom  Enter mark  u undo  q quit", style: ink.faint)
+  ui.label(" ↑↓←→ move  +- zoom  Tab narrow  Enter mark  u undo  q quit", style: ink.faint)
   if ui.is_pressed(:enter) { app.mark() }
   if ui.is_pressed(:backspace) or ui.is_pressed(:char('u')) { app.take_back() }
+  if ui.is_pressed(:tab) { app.look_through(app.lens.next()) }
+  if ui.is_pressed(:escape) { app.look_through(:everyone) }
+  for index, digit in "12345678".char_list() {
+    if ui.is_pressed(:char(digit)) { app.look_at_stay(index + 1) }
+  }
+
   if ui.is_pressed(:char('t')) { app.go_to_target() }
   if ui.is_pressed(:char('c')) { app.go_to_teller() }
   if ui.is_pressed(:char('q')) { ui.quit() }
+}
+
+fn lens_line(app: App) {
+  ui.row(style: ink.bar, () => {
+    ui.label(" {app.lens.title(app.attempt())}", width: :fill)
+    ui.label("{(app.scroll.position + 1).with_commas()} of {app.scroll.rows.size.with_commas()} ")
+  })
+}
+
+// The target's memorial is kept in view too, if there's room.
+fn side_panel(app: App) {
+  ui.with_size(width: :fixed(memorial.stone_columns), (_, rows) => {
+    (person, target) = (app.scroll.selected(), app.attempt().challenge.target)
+    memorial.stone(app.attempt(), person, is_selected: true)
+    ui.spacer()
+    if person != target and rows >= 2 * memorial.max_stone_rows {
+      memorial.stone(app.attempt(), target, is_selected: false)
+    }
+  })
 }
 
 fn status_line(app: App) {

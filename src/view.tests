@@ -2,6 +2,8 @@
 import ./cemetery { Cemetery }
 import ./inscription
 import ./lives { Life }
+import ./places
+import ./telling
 
 const up = "\x1b[A"
 const down = "\x1b[B"
@@ -80,4 +82,37 @@ test "a refusal is shown until the next key" {
   var player = Player.new()
   expect player.press("t\r").contains("✗ Not a witness.") and player.app.attempt().chain.is_empty()
   expect not player.press(down).contains("✗")
+}
+
+test "Tab narrows the scroll to the witnesses, and then to those who met the target" {
+  var player = Player.new()
+  expect player.press("\t").contains("The witnesses")
+  event = player.app.attempt().challenge.story.event
+  expect player.app.scroll.rows.map(person => player.app.people()[person])
+    == player.app.people().filter(life => telling.is_witness(life, event))
+
+  expect player.press("\t").contains("and possible tellers")
+  expect player.press("\t").contains("Everyone") and player.app.scroll.rows.size > 3000
+}
+
+test "after a mark, the scroll shows the teller and everyone that they could tell" {
+  var player = Player.new()
+  teller = copy player.selected()
+  expect player.press("\r").contains("{teller.given_name} and possible listeners")
+  expect player.selected() == teller
+  expect player.app.scroll.rows.map(person => player.app.people()[person])
+    == player.app.people()
+      .filter(life => life == teller or telling.first_chance(teller, 1852, life) is not none)
+  expect player.press(end).contains("could tell")
+}
+
+test "a digit shows everyone who was at that place, and t still finds the target" {
+  var player = Player.new()
+  witness = copy player.selected()
+  place = inscription.listed_stays(witness)[0].place
+  expect player.press("1").contains("{places.site(place).name}, {places.site(place).quarter.title}")
+  expect player.selected() == witness
+  expect player.app.scroll.rows.size
+    == player.app.people().count(life => life.stays.any(stay => stay.place == place))
+  expect player.press("t").contains("The Lamp Office, lamplighter")
 }

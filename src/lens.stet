@@ -1,0 +1,49 @@
+// The ways to narrow the scroll down to some of its lives.
+import ./advice
+import ./attempt { Attempt }
+import ./lives { Person, Place }
+import ./places { site }
+
+pub type Lens = everyone | listeners | met_target | place(Place)
+
+// The lenses that Tab goes through.
+pub fn Lens.next(self) -> Lens {
+  match self {
+    :listeners => :met_target
+    :met_target => :everyone
+    :everyone | :place(_) => :listeners
+  }
+}
+
+// The teller is shown among their listeners, and the target among those who met them.
+fn Lens.shows(self, attempt: Attempt, person: Person) -> Bool {
+  match self {
+    :everyone => true
+    :listeners => attempt.chance_for(person) is not none or attempt.chain.last()?.person == person
+    :met_target => advice.met_target(attempt, person) or attempt.challenge.target == person
+    :place(place) => attempt.life(person).stays.any(stay => stay.place == place)
+  }
+}
+
+// Returns the people that it shows, in order of birth.
+pub fn Lens.rows(self, attempt: Attempt) -> List<Person> {
+  var found = List<Person>()
+  for person in 0..attempt.people().size {
+    if @shows(attempt, person) { found.push(person) }
+  }
+
+  found
+}
+
+pub fn Lens.title(self, attempt: Attempt) -> Text {
+  match self {
+    :everyone => "Everyone"
+    :listeners => if attempt.chain.last() is some(teller) {
+      "{attempt.life(teller.person).given_name} and possible listeners"
+    } else {
+      "The witnesses"
+    }
+    :met_target => "{attempt.life(attempt.challenge.target).given_name} and possible tellers"
+    :place(place) => "{site(place).name}, {site(place).quarter.title}"
+  }
+}
