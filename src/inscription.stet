@@ -32,7 +32,7 @@ pub fn family(people: [Life], life: Life) -> Text {
     "Born in another parish."
   }
 
-  if life.spouse is some(spouse) { text.add(" Married {people[spouse].name()}.") }
+  if life.spouse is some(spouse) { text.add("\nMarried {people[spouse].name()}.") }
   text
 }
 

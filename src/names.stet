@@ -16,7 +16,14 @@ const surname_starts = "Ash Black Bram Brock Cald Carr Crow Dun Fair Fen Gold Ha
 const surname_ends =
   "by combe cott den field ford ham hurst ley low more ridge shaw stone ton well wood worth"
 
-pub fn given_name(edit rng: Rng, sex: Sex, born: Year) -> Text {
+// Namesakes are confusing in a chain, so this avoids the names that are taken. A family that has
+// used up the fashionable ones goes back to those of its ancestors.
+pub fn given_name(edit rng: Rng, sex: Sex, born: Year, taken: [Text]) -> Text {
+  for year in [born, lives.first_year] {
+    free = given_names(sex, year).words().filter(name => not taken.any(other => other == name))
+    if not free.is_empty() { return free[rng.below(free.size)] }
+  }
+
   any_word(edit rng, given_names(sex, born))
 }
 

@@ -3,7 +3,7 @@ import ./lives { Place, Year, first_year, last_year }
 
 pub table Quarter | title: Str   | streets: [Str; 3] {
   waterside       | "Waterside"  | ["Ferry Lane", "Eel Row", "Quay Street"]
-  market          | "Market"     | ["High Street", "Pie Corner", "Glove Yard"]
+  market          | "Oldmarket"  | ["High Street", "Pie Corner", "Glove Yard"]
   churchtown      | "Churchtown" | ["Bell Lane", "Yew Walk", "Friars Gate"]
   moorside        | "Moorside"   | ["Gorse Hill", "Drove Road", "Larks Rise"]
 }

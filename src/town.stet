@@ -62,24 +62,19 @@ fn Town.add_birth(edit self, mother: Resident?) {
   // Someone who's still alive isn't in the cemetery.
   died = Year.of(@year + lifespan(edit @rng, is_native: mother is not none)) else return
   sex: Sex = if @rng.chance(0.5) { :female } else { :male }
-  given_name = names.given_name(edit @rng, sex, @year)
-  var life = Life {
-    given_name,
-    surname: names.surname(edit @rng),
-    sex,
-    born: @year,
-    died,
-    stays: [],
-  }
-
   var resident = Resident { person: @people.size }
+  var surname = names.surname(edit @rng), parents = List<Person>()
   if mother is some(parent) and @life(parent).spouse is some(father) and parent.home is some(home) {
-    life.surname = @people[father].surname
-    life.parents = [parent.person, father]
+    surname = @people[father].surname
+    parents = [parent.person, father]
     resident.home = Post { place: home.place, role: :child }
   }
 
-  @people.push(life)
+  taken = @living
+    .filter(other => @life(other).surname == surname)
+    .map(other => copy @life(other).given_name)
+  given_name = names.given_name(edit @rng, sex, @year, taken)
+  @people.push(Life { given_name, surname, sex, born: @year, died, stays: [], parents })
   @living.push(resident)
 }
 
