@@ -1,0 +1,63 @@
+import ./attempt { Attempt }
+import ./samples { story, village }
+
+fn solved(take people: List<Life>, marks: [Person]) -> Attempt {
+  var attempt =
+    Attempt.new(Challenge.of(Frozen.of(people), story(2)) else panic("it has a solution"))
+  for person in marks { expect attempt.mark(person) }
+  attempt
+}
+
+test "a journey gives each telling's year, place and ages" {
+  attempt = solved(village(), [0, 1, 2, 4])
+  told = chapters(attempt.challenge, attempt.chain)
+  expect told.map(chapter => chapter.heading)
+    == ["1707, Quay School", "1708, Quay School", "1751, The Ferry", "1790, The Boatyard"]
+  expect told[0].text == "Ann Born1690, a teacher aged 17, saw it happen."
+  expect told[1].text.starts_with("The next year, Ann told Ann Born1701")
+  expect told[2].text
+    == "After 43 years, Ann told Ann Born1730, a lodger in the house. Ann was 50, and Ann was 21."
+  expect ending(attempt.challenge)
+    == "Ann died in 1850. The story had stayed within living memory for 143 years."
+}
+
+test "only a shortest chain keeps the story from turning into a legend" {
+  tale = story(2)
+  best = solved(village(), [0, 2, 4])
+  expect chapters(best.challenge, best.chain).map(chapter => chapter.quote)
+    == [tale.as_seen, tale.as_retold, tale.as_kept]
+  expect comparison(best.challenge, best.chain).contains("No chain is shorter")
+
+  longer = solved(village(), [0, 1, 2, 4])
+  expect chapters(longer.challenge, longer.chain).map(chapter => chapter.quote)
+    == [tale.as_seen, none, tale.as_retold, tale.as_legend]
+  expect comparison(longer.challenge, longer.chain)
+    .starts_with("Your chain has 4 people, and the shortest has 3. With 1 more telling,")
+}
+
+test "family are named as family" {
+  var people = village()
+  people[1].parents = [0, 3]
+  people[2].parents = [1, 3]
+  people[4].parents = [1, 3]
+  people[4].sex = :male
+  scene = Scene { place: 0, year: 1745 }
+  for (teller, person, kin) in [
+    (0, 1, "daughter"),
+    (1, 0, "mother"),
+    (0, 4, "grandson"),
+    (2, 4, "brother"),
+    (4, 0, "nothing"),
+  ] {
+    expect (kinship(people, teller, Link { person, scene }) else "nothing") == kin
+  }
+}
+
+test "a couple aren't called married before they are" {
+  var people = village()
+  people[0].spouse = 1
+  people[0].stays[1].role = :householder
+  expect kinship(people, 0, Link { person: 1, scene: Scene { place: 0, year: 1759 } })
+    == "future wife"
+  expect kinship(people, 0, Link { person: 1, scene: Scene { place: 0, year: 1760 } }) == "wife"
+}
