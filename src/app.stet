@@ -17,6 +17,8 @@ pub data App {
   scroll: Scroll,
   lens: Lens = :everyone,
   notice: Notice? = none,
+  // Which journey is told, once the challenge is solved.
+  tells_shortest: Bool = false,
 }
 
 pub fn App.new(cemetery: Cemetery) -> App {
@@ -70,6 +72,7 @@ pub fn App.mark(edit self) {
 
 pub fn App.take_back(edit self) {
   person = @attempts[@story].take_back() else return
+  @tells_shortest = false
   @look_through(:listeners)
   @go_to(person)
 }

@@ -9,6 +9,7 @@ pub const selected = Style { reverse: true, bold: true }
 pub const bar = Style { reverse: true, dim: true }
 pub const story = Style { color: :yellow, bold: true }
 pub const chance = Style { color: :yellow }
+pub const speech = Style { color: :yellow, italic: true }
 pub const target = Style { color: :blue, bold: true }
 pub const refusal = Style { color: :red }
 

@@ -4,6 +4,7 @@ import ./advice
 import ./app { App }
 import ./banner
 import ./bars
+import ./finale
 import ./ink
 import ./memorial
 
@@ -17,6 +18,21 @@ pub fn show(edit app: App) {
     false
   })
 
+  if app.attempt().is_solved() { journey_screen(edit app) } else { scroll_screen(edit app) }
+  if ui.is_pressed(:char('q')) { ui.quit() }
+}
+
+fn journey_screen(edit app: App) {
+  finale.show(app.attempt(), app.tells_shortest)
+  other = if app.tells_shortest { "your journey" } else { "the shortest journey" }
+  ui.label(" ↑↓ read  s {other}  u undo  q quit", style: ink.faint)
+  if ui.is_pressed(:char('s')) { app.tells_shortest = not app.tells_shortest }
+  if is_undo_pressed() { app.take_back() }
+}
+
+fn is_undo_pressed() -> Bool { ui.is_pressed(:backspace) or ui.is_pressed(:char('u')) }
+
+fn scroll_screen(edit app: App) {
   ui.with_size((columns, _) => {
     banner.show(app.attempt(), columns)
     lens_line(app)
@@ -34,7 +50,7 @@ pub fn show(edit app: App) {
   status_line(app)
   ui.label(" ↑↓←→ move  +- zoom  Tab narrow  Enter mark  u undo  q quit", style: ink.faint)
   if ui.is_pressed(:enter) { app.mark() }
-  if ui.is_pressed(:backspace) or ui.is_pressed(:char('u')) { app.take_back() }
+  if is_undo_pressed() { app.take_back() }
   if ui.is_pressed(:tab) { app.look_through(app.lens.next()) }
   if ui.is_pressed(:escape) { app.look_through(:everyone) }
   for index, digit in "12345678".char_list() {
@@ -43,7 +59,6 @@ pub fn show(edit app: App) {
 
   if ui.is_pressed(:char('t')) { app.go_to_target() }
   if ui.is_pressed(:char('c')) { app.go_to_teller() }
-  if ui.is_pressed(:char('q')) { ui.quit() }
 }
 
 fn lens_line(app: App) {

@@ -3,7 +3,8 @@ import ./cemetery { Cemetery }
 import ./inscription
 import ./lives { Life }
 import ./places
-import ./telling
+import ./search
+import ./telling { Link }
 
 const up = "\x1b[A"
 const down = "\x1b[B"
@@ -115,4 +116,37 @@ test "a digit shows everyone who was at that place, and t still finds the target
   expect player.app.scroll.rows.size
     == player.app.people().count(life => life.stays.any(stay => stay.place == place))
   expect player.press("t").contains("The Lamp Office, lamplighter")
+}
+
+// Marks the people one after another, as if the player had scrolled to each.
+fn Player.mark_all(edit self, chain: [Link]) -> Text {
+  for link in chain {
+    @app.scroll.select(link.person)
+    _ = @press("\r")
+  }
+
+  @press("")
+}
+
+test "marking the shortest chain ends with its journey" {
+  var player = Player.new((80, 60))
+  challenge = copy player.app.attempt().challenge
+  screen = player.mark_all(challenge.shortest)
+  expect screen.contains("The Great Flood has reached") and screen.contains("No chain is shorter")
+  expect screen.contains("1852, Quay School") and screen.contains("within living memory")
+  expect player.press("s").contains("The shortest journey")
+  expect player.press("u").contains("2 marked") and player.app.scroll.selected() == challenge.target
+}
+
+test "a longer chain is shown beside the shortest" {
+  var player = Player.new((80, 100))
+  challenge = copy player.app.attempt().challenge
+  _ = player.press("\r")
+  chain = search.shortest(challenge.people.value, player.app.attempt().chain, challenge.target)
+    else panic("the eldest witness can reach the target")
+  screen = player.mark_all(chain[1..])
+  expect screen.contains("Your chain has {chain.size} people, and the shortest has 3.")
+  for link in chain + challenge.shortest {
+    expect screen.contains(player.app.people()[link.person].name())
+  }
 }
