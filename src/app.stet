@@ -14,6 +14,7 @@ pub data App {
   // There's an attempt for each story, and `story` is the position of the current one.
   attempts: List<Attempt>,
   story: Size = 0,
+  is_choosing: Bool = true,
   scroll: Scroll,
   lens: Lens = :everyone,
   notice: Notice? = none,
@@ -22,14 +23,25 @@ pub data App {
 }
 
 pub fn App.new(cemetery: Cemetery) -> App {
-  var app = App {
+  App {
     cemetery,
     attempts: cemetery.challenges.map(challenge => Attempt.new(challenge)),
     scroll: Scroll.new(cemetery.people.value),
   }
+}
 
-  app.go_to_teller()
-  app
+// Goes to the current story, where its chain was left.
+pub fn App.open_story(edit self) {
+  @is_choosing = false
+  @tells_shortest = false
+  @look_through(:everyone)
+  @go_to_teller()
+}
+
+// Goes back to the stories, and offers the next one.
+pub fn App.finish_story(edit self) {
+  @is_choosing = true
+  @story = (@story + 1) % @attempts.size
 }
 
 pub fn App.people(self) -> [Life] { @cemetery.people.value }

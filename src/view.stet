@@ -7,6 +7,7 @@ import ./bars
 import ./finale
 import ./ink
 import ./memorial
+import ./menu
 
 // A screen this wide has room for the memorial beside the scroll.
 const wide_columns = 120
@@ -18,14 +19,29 @@ pub fn show(edit app: App) {
     false
   })
 
-  if app.attempt().is_solved() { journey_screen(edit app) } else { scroll_screen(edit app) }
+  if app.is_choosing {
+    menu_screen(edit app)
+  } else if app.attempt().is_solved() {
+    journey_screen(edit app)
+  } else {
+    scroll_screen(edit app)
+  }
+
+  if ui.is_pressed(:char('m')) { app.is_choosing = true }
   if ui.is_pressed(:char('q')) { ui.quit() }
+}
+
+fn menu_screen(edit app: App) {
+  menu.show(edit app)
+  ui.label(" ↑↓ choose  Enter play  q quit", style: ink.faint)
+  if ui.is_pressed(:enter) { app.open_story() }
 }
 
 fn journey_screen(edit app: App) {
   finale.show(app.attempt(), app.tells_shortest)
   other = if app.tells_shortest { "your journey" } else { "the shortest journey" }
-  ui.label(" ↑↓ read  s {other}  u undo  q quit", style: ink.faint)
+  ui.label(" ↑↓ read  s {other}  u undo  Enter next story  q quit", style: ink.faint)
+  if ui.is_pressed(:enter) { app.finish_story() }
   if ui.is_pressed(:char('s')) { app.tells_shortest = not app.tells_shortest }
   if is_undo_pressed() { app.take_back() }
 }
@@ -48,7 +64,7 @@ fn scroll_screen(edit app: App) {
   })
 
   status_line(app)
-  ui.label(" ↑↓←→ move  +- zoom  Tab narrow  Enter mark  u undo  q quit", style: ink.faint)
+  ui.label(" ↑↓←→ move  +- zoom  Tab narrow  Enter mark  u undo  m menu  q quit", style: ink.faint)
   if ui.is_pressed(:enter) { app.mark() }
   if is_undo_pressed() { app.take_back() }
   if ui.is_pressed(:tab) { app.look_through(app.lens.next()) }

@@ -14,8 +14,11 @@ const end = "\x1b[F"
 
 type Player { app: App, session: ui.Session }
 
+// Starts with the first story open.
 fn Player.new(size: (Int, Int) = (80, 24)) -> Player {
-  Player { app: App.new(Cemetery.new(1)), session: ui.Session.new(size) }
+  var player = Player { app: App.new(Cemetery.new(1)), session: ui.Session.new(size) }
+  _ = player.press("\r")
+  player
 }
 
 // Returns the text on the screen after the keys.
@@ -149,4 +152,21 @@ test "a longer chain is shown beside the shortest" {
   for link in chain + challenge.shortest {
     expect screen.contains(player.app.people()[link.person].name())
   }
+}
+
+test "every story can be chosen, and solved by its shortest chain" {
+  var player = Player.new()
+  _ = player.press("m")
+  for challenge in copy player.app.cemetery.challenges {
+    expect player.press("\r").contains("{challenge.story.title} must reach")
+    expect player.mark_all(challenge.shortest).contains("No chain is shorter")
+    expect player.press("\r").contains("★ done in {challenge.shortest.size}")
+  }
+}
+
+test "a chain is kept while another story is played" {
+  var player = Player.new()
+  expect player.press("\rm").contains("1 marked")
+  expect player.press(down + "\r").contains("0 marked")
+  expect player.press("m" + up + "\r").contains("1852 → ?")
 }

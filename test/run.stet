@@ -29,7 +29,7 @@ fn main() {
   terminal = Exec.stream(child, :input) else panic("it has no terminal")
   var screen = tui.Pane.new(80, 24, 0)
   wait_for(terminal, edit screen, "The Great Flood")
-  terminal.add("\r".bytes)
+  terminal.add("\r\r".bytes)
   wait_for(terminal, edit screen, "1 marked")
   terminal.add("q".bytes)
 

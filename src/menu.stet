@@ -1,0 +1,51 @@
+// The opening screen, where the player chooses a story.
+import extra/term_ui as ui
+import ./advice
+import ./app { App }
+import ./attempt { Attempt }
+import ./ink
+import ./telling
+
+pub fn show(edit app: App) {
+  ui.column(width: :at_most(80), height: :fill, gap: 1, padding: (2, 1), () => {
+    ui.column(() => {
+      ui.label("W I T H I N   L I V I N G   M E M O R Y", style: ink.story)
+      ui.label(
+        "Eldermouth cemetery no. {app.cemetery.number}, where {app.people().size.with_commas()} people lie",
+        style: ink.faint,
+      )
+    })
+
+    ui.text(
+      "Carry a story from someone who saw it to someone born long after, through as few people as you can. "
+        + "Teller and listener must share a home, a school or a trade in the same year. "
+        + "That must be after the year the teller learned it, and the listener must be at least {telling.remembering_age}."
+    )
+    app.story =
+      ui.list("stories", app.attempts.size, app.story, index => story_row(app.attempts[index]))
+    ui.text(question(app.attempt()), style: ink.speech)
+  })
+}
+
+fn story_row(attempt: Attempt) {
+  challenge = attempt.challenge
+  ui.row(() => {
+    ui.label(" {challenge.story.event.year}  {challenge.story.title}", width: :fixed(33))
+    ui.label("to {advice.target_title(challenge)}", width: :fill)
+    ui.label("{progress(attempt)} ")
+  })
+}
+
+fn progress(attempt: Attempt) -> Text {
+  (size, shortest) = (attempt.chain.size, attempt.challenge.shortest.size)
+  if size == 0 { return "{shortest} people" }
+  if not attempt.is_solved() { return "{size} marked" }
+  if size == shortest { "★ done in {size}" } else { "done in {size}, not {shortest}" }
+}
+
+fn question(attempt: Attempt) -> Text {
+  challenge = attempt.challenge
+  target = attempt.life(challenge.target)
+  "{target.name()} was born {target.born - challenge.story.event.year} years too late to see it. "
+    + "Could {target.sex.they} have heard about it by word of mouth?"
+}
