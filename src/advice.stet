@@ -1,5 +1,5 @@
 // What the game tells the player about their task, and about the person they've selected.
-import ./attempt { Attempt }
+import ./attempt { Attempt, Hint }
 import ./challenge { Challenge }
 import ./lives { Life, Person }
 import ./places { site }
@@ -57,4 +57,13 @@ pub fn met_target(attempt: Attempt, person: Person) -> Bool {
       min(life.born + telling.remembering_age, life.died),
       attempt.life(target),
     ) is not none
+}
+
+pub fn hint_text(attempt: Attempt, hint: Hint) -> Text {
+  match hint {
+    :step_back => "This is a dead end. Press u to take the last person back."
+    :next(person, total) if total == attempt.challenge.shortest.size =>
+      "Try {attempt.life(person).given_name}, who is on a shortest chain."
+    :next(person, total) => "Try {attempt.life(person).given_name} to finish in {total}, or step back with u to do better."
+  }
 }

@@ -1,5 +1,5 @@
 // The state of the game, and what the player can do to it. This knows nothing about the terminal.
-import ./attempt { Attempt }
+import ./attempt { Attempt, Hint }
 import ./cemetery { Cemetery }
 import ./inscription
 import ./lens { Lens }
@@ -7,7 +7,7 @@ import ./lives { Life, Person }
 import ./scroll { Scroll }
 
 // A reply to the last key, which is shown until the next one.
-pub type Notice = refused
+pub type Notice = refused | hint(Hint)
 
 pub data App {
   cemetery: Cemetery,
@@ -15,6 +15,7 @@ pub data App {
   attempts: List<Attempt>,
   story: Size = 0,
   is_choosing: Bool = true,
+  is_reading_help: Bool = false,
   scroll: Scroll,
   lens: Lens = :everyone,
   notice: Notice? = none,
@@ -87,4 +88,10 @@ pub fn App.take_back(edit self) {
   @tells_shortest = false
   @look_through(:listeners)
   @go_to(person)
+}
+
+pub fn App.ask_for_hint(edit self) {
+  hint = @attempt().hint() else return
+  @notice = :hint(hint)
+  if hint is :next(person, _) { @go_to(person) } else { @go_to_teller() }
 }

@@ -5,6 +5,7 @@ import ./app { App }
 import ./banner
 import ./bars
 import ./finale
+import ./help
 import ./ink
 import ./memorial
 import ./menu
@@ -19,7 +20,9 @@ pub fn show(edit app: App) {
     false
   })
 
-  if app.is_choosing {
+  if app.is_reading_help {
+    help_screen(edit app)
+  } else if app.is_choosing {
     menu_screen(edit app)
   } else if app.attempt().is_solved() {
     journey_screen(edit app)
@@ -27,13 +30,20 @@ pub fn show(edit app: App) {
     scroll_screen(edit app)
   }
 
-  if ui.is_pressed(:char('m')) { app.is_choosing = true }
+  if ui.is_pressed(:char('?')) { app.is_reading_help = not app.is_reading_help }
+  if ui.is_pressed(:char('m')) { (app.is_choosing, app.is_reading_help) = (true, false) }
   if ui.is_pressed(:char('q')) { ui.quit() }
+}
+
+fn help_screen(edit app: App) {
+  help.show()
+  ui.label(" Esc back  q quit", style: ink.faint)
+  if ui.is_pressed(:escape) or ui.is_pressed(:enter) { app.is_reading_help = false }
 }
 
 fn menu_screen(edit app: App) {
   menu.show(edit app)
-  ui.label(" ↑↓ choose  Enter play  q quit", style: ink.faint)
+  ui.label(" ↑↓ choose  Enter play  ? help  q quit", style: ink.faint)
   if ui.is_pressed(:enter) { app.open_story() }
 }
 
@@ -64,7 +74,10 @@ fn scroll_screen(edit app: App) {
   })
 
   status_line(app)
-  ui.label(" ↑↓←→ move  +- zoom  Tab narrow  Enter mark  u undo  m menu  q quit", style: ink.faint)
+  ui.label(
+    " ↑↓ move  +- zoom  Tab narrow  Enter mark  u undo  h hint  m menu  ? help",
+    style: ink.faint,
+  )
   if ui.is_pressed(:enter) { app.mark() }
   if is_undo_pressed() { app.take_back() }
   if ui.is_pressed(:tab) { app.look_through(app.lens.next()) }
@@ -73,6 +86,7 @@ fn scroll_screen(edit app: App) {
     if ui.is_pressed(:char(digit)) { app.look_at_stay(index + 1) }
   }
 
+  if ui.is_pressed(:char('h')) { app.ask_for_hint() }
   if ui.is_pressed(:char('t')) { app.go_to_target() }
   if ui.is_pressed(:char('c')) { app.go_to_teller() }
 }
@@ -101,6 +115,7 @@ fn status_line(app: App) {
   verdict = advice.verdict(app.attempt(), person)
   match app.notice {
     some(:refused) => ui.label(" ✗ {verdict}", style: ink.refusal)
+    some(:hint(hint)) => ui.label(" ? {advice.hint_text(app.attempt(), hint)}", style: ink.target)
     none if app.attempt().chance_for(person) is not none =>
       ui.label(" ▸ {verdict}", style: ink.story)
     none => ui.label("   {verdict}")

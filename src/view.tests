@@ -1,4 +1,5 @@
 // A Session runs the view with no terminal.
+import random
 import ./cemetery { Cemetery }
 import ./inscription
 import ./lives { Life }
@@ -169,4 +170,42 @@ test "a chain is kept while another story is played" {
   expect player.press("\rm").contains("1 marked")
   expect player.press(down + "\r").contains("0 marked")
   expect player.press("m" + up + "\r").contains("1852 → ?")
+}
+
+test "following the hints gives a shortest chain" {
+  var player = Player.new()
+  expect player.press("h")
+    .contains("Try {player.selected().given_name}, who is on a shortest chain.")
+  expect player.press("\rh\rh\r").contains("No chain is shorter")
+}
+
+test "a hint says when the chain has strayed" {
+  var player = Player.new()
+  expect player.press("\rh").contains("or step back with u to do better")
+}
+
+test "the help covers the game until it's closed" {
+  var player = Player.new()
+  expect player.press("?").contains("Reading the scroll")
+  expect player.press("\r").contains("0 marked")
+}
+
+test "no keys break the game, or let a chain skip the rules" {
+  set_time_limit(120s)
+  var player = Player.new(each((80, 24), (130, 40), (30, 9))), rng = random.new(1)
+  for _ in 0..1500 {
+    events = player.session.active_events().filter(event => event != :key(:char('q'), :plain))
+    player.session.send_event(events[rng.below(events.size)])
+    _ = player.press("")
+    attempt = player.app.attempt()
+    for index in 1..attempt.chain.size {
+      (told, heard) = (attempt.chain[index - 1], attempt.chain[index])
+      expect heard.scene.year > told.scene.year
+        and heard.scene.year >= attempt.life(heard.person).born + 7
+      for person in [told.person, heard.person] {
+        expect attempt.life(person).stays
+          .any(stay => stay.includes(heard.scene.place, heard.scene.year))
+      }
+    }
+  }
 }

@@ -1,0 +1,61 @@
+// The page that explains the marks and the keys.
+import extra/term_ui as ui
+import extra/tui { Run, Style }
+import ./ink
+
+const keys = [
+  ("↑ ↓  j k", "move a row, or further with PgUp, PgDn, Home and End"),
+  ("← →", "move ten years"),
+  ("+ -", "zoom in to the memorials, or out to the centuries"),
+  ("Enter  u", "add this person to your chain, or take the last one back"),
+  ("Tab", "show only possible listeners, then those who met the target"),
+  ("1 to 8", "show everyone who was at that place on this memorial"),
+  ("Esc", "show everyone again"),
+  ("c  t", "go to the end of your chain, or to the target"),
+  ("h", "ask for a hint"),
+  ("m  q", "go to the menu of stories, or quit"),
+]
+
+pub fn show() {
+  ui.scroll("help", () => ui.column(padding: (2, 1), () => {
+    ui.label("Reading the scroll", style: ink.story)
+    legend([
+      ("━━", ink.home, "at home"),
+      ("━━", ink.school, "school"),
+      ("━━", ink.trade, "trade"),
+      ("╌╌", ink.faint, "elsewhere"),
+      ("■■", ink.story, "knew the story"),
+    ])
+    legend([
+      ("●", ink.story, "in your chain"),
+      ("▸", ink.chance, "could be next"),
+      ("◆", ink.story, "the year they'd learn it"),
+    ])
+    legend([
+      ("★", ink.target, "the target"),
+      ("☆", ink.target, "could tell the target, if they knew in time"),
+    ])
+    ui.text("On a memorial, ● is a place shared with the teller, and ☆ with the target.")
+    ui.label("")
+    ui.label("Keys", style: ink.story)
+    for (key, effect) in keys {
+      ui.styled_text([Run { text: key.pad_end(10), style: ink.strong }, Run { text: effect }])
+    }
+
+    ui.label("")
+    ui.text(
+      "Look for the old beside the young: lodgers, teachers and grandparents.",
+      style: ink.speech,
+    )
+  }))
+}
+
+fn legend(entries: [(Str, Style, Str)]) {
+  var runs = List<Run>()
+  for (mark, style, meaning) in entries {
+    runs.push(Run { text: mark, style })
+    runs.push(Run { text: " {meaning}   " })
+  }
+
+  ui.styled_text(runs)
+}
