@@ -12,7 +12,8 @@ pub type Attempt { pub readonly challenge: Challenge, pub readonly chain: List<L
 
 pub type Hint =
   | next(Person, total: Int)  // The best chain from here goes through them, and has `total` people.
-  | step_back
+  | dead_end
+  | detour  // The best way on goes back through someone who is in the chain.
 
 pub fn Attempt.new(challenge: Challenge) -> Attempt { Attempt { challenge } }
 
@@ -87,10 +88,8 @@ pub fn Attempt.take_back(edit self) -> Person? { @chain.pop()?.person }
 pub fn Attempt.hint(self) -> Hint? {
   if @is_solved() { return none }
   teller = @chain.last() else return :next(@challenge.shortest[0].person, @challenge.shortest.size)
-  rest =
-    search.shortest(@challenge.people.value, [teller], @challenge.target) else return :step_back
+  rest = search.shortest(@challenge.people.value, [teller], @challenge.target) else return :dead_end
 
-  // A way that goes back through the chain can't be marked, and stepping back would beat it.
-  if rest[1..].any(link => @link_of(link.person) is not none) { return :step_back }
+  if rest[1..].any(link => @link_of(link.person) is not none) { return :detour }
   :next(rest[1].person, @chain.size + rest.size - 1)
 }

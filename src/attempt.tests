@@ -1,4 +1,4 @@
-import ./samples { story, village }
+import ./samples { life, story, village }
 
 fn after_marking(people: [Person]) -> Attempt {
   challenge = Challenge.of(Frozen.of(village()), story(2)) else panic("it has a solution")
@@ -34,8 +34,19 @@ test "a hint gives the best next person, or says that the chain is a dead end" {
   expect after_marking([]).hint() == :next(0, 3)
   expect after_marking([0]).hint() == :next(2, 3)
   expect after_marking([0, 1]).hint() == :next(2, 4)
-  expect after_marking([0, 3]).hint() == :step_back
+  expect after_marking([0, 3]).hint() == :dead_end
   expect after_marking([0, 2, 4]).hint() is none
+}
+
+test "a hint never names someone who is already in the chain" {
+  people = [
+    life(1700, [(0, 1700, 1750), (2, 1740, 1745)]),
+    life(1701, [(0, 1701, 1720)]),
+    life(1720, [(2, 1740, 1800)]),
+  ]
+  var attempt =
+    Attempt.new(Challenge.of(Frozen.of(people), story(2)) else panic("it has a solution"))
+  expect attempt.mark(0) and attempt.mark(1) and attempt.hint() == :detour
 }
 
 test "hints lead to the end from any chain, in as many people as they promise" (
@@ -48,7 +59,7 @@ test "hints lead to the end from any chain, in as many people as they promise" (
   for pick in picks { _ = attempt.mark(Int(pick) % 6) }
   for _ in 0..12 {
     match attempt.hint() else break {
-      :step_back => expect attempt.take_back() is not none and promised is none
+      :dead_end | :detour => expect attempt.take_back() is not none and promised is none
       :next(person, total) => {
         expect attempt.mark(person) and (promised else total) == total
         promised = total
