@@ -11,7 +11,7 @@ pub fn show(edit app: App) {
     ui.column(() => {
       ui.label("W I T H I N   L I V I N G   M E M O R Y", style: ink.story)
       ui.label(
-        "Eldermouth cemetery no. {app.cemetery.number}, where {app.people().size.with_commas()} people lie",
+        "Eldermouth cemetery no. {app.cemetery.number}, where {app.people().size.with_commas()} are buried",
         style: ink.faint,
       )
     })

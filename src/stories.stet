@@ -1,4 +1,4 @@
-// The stories that are passed down, from the one with the shortest way to go to the longest.
+// The stories that are passed down, from the most recent to the oldest.
 import ./lives { Place, Year }
 import ./places
 import ./telling { Scene }
@@ -38,15 +38,6 @@ pub const all: List<Story> = [
     as_legend: "The Three Herons was kept by an elephant for eleven years, and she never forgot a debt.",
   },
   Story {
-    title: "The Whale on the Slipway",
-    event: scene("The Boatyard", 1721),
-    last_of: places.named("The Ropewalk"),
-    as_seen: "A young whale lay on our slipway at dawn. We kept her wet with our hats until the tide turned, and she went.",
-    as_retold: "A whale as long as a brig came up the slipway, and the whole yard bailed the sea over her with their hats.",
-    as_kept: "The shipwrights once launched a living whale. That's why they dip their hats in the sea at every launch.",
-    as_legend: "The shipwrights built a boat so fine that it blew once, flicked its stern and swam away.",
-  },
-  Story {
     title: "The Star in the Barley",
     event: scene("Highfold Farm", 1746),
     last_of: places.named("The Exchange"),
@@ -54,6 +45,15 @@ pub const all: List<Story> = [
     as_retold: "A star fell on Highfold, as big as a sheep, and they warmed their supper on it.",
     as_kept: "A star fell on Highfold, and it kept the lambs warm all winter. It's that black stone, like a loaf, that props the door.",
     as_legend: "The shepherds of Highfold kept a flock of stars, and drove them up the sky every evening.",
+  },
+  Story {
+    title: "The Whale on the Slipway",
+    event: scene("The Boatyard", 1721),
+    last_of: places.named("The Ropewalk"),
+    as_seen: "A young whale lay on our slipway at dawn. We kept her wet with our hats until the tide turned, and she went.",
+    as_retold: "A whale as long as a brig came up the slipway, and the whole yard bailed the sea over her with their hats.",
+    as_kept: "The shipwrights once launched a living whale. That's why they dip their hats in the sea at every launch.",
+    as_legend: "The shipwrights built a boat so fine that it blew once, flicked its stern and swam away.",
   },
   Story {
     title: "The Frost Fair",

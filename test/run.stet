@@ -1,6 +1,4 @@
 // Types into the built program, PROGRAM, on a terminal of its own, and checks what it draws.
-//
-// Keep this to starting, a key or two and quitting. Test whole screens with a ui.Session.
 import exec
 import net
 import settings
@@ -29,8 +27,15 @@ fn main() {
   terminal = Exec.stream(child, :input) else panic("it has no terminal")
   var screen = tui.Pane.new(80, 24, 0)
   wait_for(terminal, edit screen, "The Great Flood")
-  terminal.add("\r\r".bytes)
-  wait_for(terminal, edit screen, "1 marked")
+
+  // Open the last story, and follow the hints across the four centuries.
+  terminal.add("\x1b[F\r".bytes)
+  for marked in 0..8 {
+    wait_for(terminal, edit screen, "{marked} marked, shortest 8")
+    terminal.add("h\r".bytes)
+  }
+
+  wait_for(terminal, edit screen, "No chain is shorter")
   terminal.add("q".bytes)
 
   // Read to the end, since it can't end while the terminal's buffer is full.
