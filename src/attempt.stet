@@ -66,6 +66,7 @@ pub fn Attempt.chance_for(self, person: Person) -> Scene? {
 
 // Adds the person to the chain, or returns false if the story can't pass to them.
 pub fn Attempt.mark(edit self, person: Person) -> Bool {
+  claim identical(@challenge, old @challenge)
   claim every scene: Scene {
     if (old self).could_join(person, scene) { result }
   }
