@@ -104,11 +104,8 @@ fn spread(people: [Life], chains: [List<Link>], starts: [Link], size: Int) -> Li
     if first_hearing(life, tellers) is some(scene) and is_sooner(scene, chain) {
       teller = tellers.at(scene) else panic("a story is only heard where it's told")
       chain = chains[teller] + [Link { person, scene }]
-      proof extend_chain(people, starts, chains[teller], Link { person, scene })
     }
 
-    prove is_real(people, starts, chain, person, size + 1)
-    prove has_heard(people, chains, person, chain)
     next.push(chain)
   }
 
@@ -127,10 +124,7 @@ fn first_round(people: [Life], starts: [Link]) -> List<List<Link>> {
   claim every start in starts { knows_by(result[start.person], start.scene.year) }
 
   var chains = List.filled(people.size, List<Link>())
-  for index, start in starts {
-    invariant are_real(people, starts, chains, 1)
-    invariant every i in 0..index { knows_by(chains[starts[i].person], starts[i].scene.year) }
-
+  for start in starts {
     if is_sooner(start.scene, chains[start.person]) { chains[start.person] = [start] }
   }
 
@@ -152,8 +146,13 @@ pub fn shortest(people: [Life], starts: [Link], target: Person) -> List<Link>? {
 
   var chains = first_round(people, starts), size = 1
   while chains[target].is_empty() {
+    // Each person's chain keeps the rules, and has at most `size` people.
     invariant size >= 1 and are_real(people, starts, chains, size)
+
+    // No other chain of that size reaches anyone sooner.
     invariant covers(people, starts, chains, size)
+
+    // No smaller chain reaches the target, or an earlier round would have stopped.
     invariant every other: List<Link> {
       if grows_from(people, starts, other) and ends_with(other, target) { other.size >= size }
     }

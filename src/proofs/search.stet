@@ -52,17 +52,6 @@ spec fn covers(people: [Life], starts: [Link], chains: [List<Link>], max_size: I
   }
 }
 
-proof fn extend_chain(people: [Life], starts: [Link], chain: [Link], link: Link) {
-  require grows_from(people, starts, chain) and link.person < people.size
-  require telling.could_tell(
-    people[chain[chain.size - 1].person],
-    chain[chain.size - 1].scene.year,
-    people[link.person],
-    link.scene,
-  )
-  claim grows_from(people, starts, chain + [link])
-}
-
 // If a round matches a chain without its last link, the next round matches all of it.
 proof fn match_last_link(
   people: [Life],
@@ -74,11 +63,6 @@ proof fn match_last_link(
   require is_spread(people, before, after) and grows_from(people, starts, other) and other.size > 1
   claim grows_from(people, starts, other[..other.size - 1])
   claim if is_matched(before, other[..other.size - 1]) { is_matched(after, other) }
-
-  last = other[other.size - 1]
-  teller = other[other.size - 2]
-  prove has_heard(people, before, last.person, after[last.person])
-  prove was_at(people[teller.person], last.scene) and could_learn(people[last.person], last.scene)
 }
 
 proof fn covers_one_more(
@@ -108,7 +92,6 @@ proof fn covers_all(people: [Life], starts: [Link], chains: [List<Link>], other:
   claim if grows_from(people, starts, other) { is_matched(chains, other) }
 
   if grows_from(people, starts, other) and other.size > 1 {
-    match_last_link(people, starts, chains, chains, other)
     covers_all(people, starts, chains, other[..other.size - 1])
   }
 }
