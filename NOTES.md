@@ -12,3 +12,15 @@
 4. Every challenge that I'm offered can be solved.
 5. No chain is shorter than the one that the game calls shortest.
 6. The memorials tell the truth: they show every stay that the rules go by, and nobody is anywhere before birth or after death.
+
+## Other rules
+- A stay includes its first and last years. A witness is anyone old enough who had a stay at the event's place that year, and any of them may begin a chain.
+- Nobody can be in a chain twice, and people are taken back only from its end.
+- A chain is finished as soon as the target is marked.
+- A target is the one person who stayed at a closing trade after everyone else had left.
+- In every cemetery, the shortest chain for the Great Flood has three people, as in the spec's question.
+- A cemetery's number is from 0 to 4,294,967,295, and always gives the same lives.
+- People keep their surnames when they marry. Those who were born elsewhere have no stays until they arrive at 19.
+- A story arrives with some truth in it by any shortest chain, and as a legend by a longer one.
+- Hints are free. One selects the best next person, or says to step back, and never marks anyone.
+- Each story keeps its chain while another is played, but nothing is saved after quitting.
