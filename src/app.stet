@@ -9,19 +9,22 @@ import ./scroll { Scroll }
 // A reply to the last key, which is shown until the next one.
 pub type Notice = refused | hint(Hint)
 
-pub data App {
-  cemetery: Cemetery,
+pub type App {
+  pub readonly cemetery: Cemetery,
   // There's an attempt for each story, and `story` is the position of the current one.
-  attempts: List<Attempt>,
-  story: Size = 0,
-  is_choosing: Bool = true,
-  is_reading_help: Bool = false,
-  scroll: Scroll,
-  lens: Lens = :everyone,
-  notice: Notice? = none,
+  pub readonly attempts: List<Attempt>,
+  pub story: Size = 0,
+  pub is_choosing: Bool = true,
+  pub is_reading_help: Bool = false,
+  pub scroll: Scroll,
+  pub readonly lens: Lens = :everyone,
+  pub notice: Notice? = none,
   // Which journey is told, once the challenge is solved.
-  tells_shortest: Bool = false,
+  pub tells_shortest: Bool = false,
 }
+  // Whatever the player does, they're playing this cemetery's challenges.
+  claim @attempts.size == @cemetery.challenges.size
+    and every story, attempt in @attempts { attempt.challenge == @cemetery.challenges[story] }
 
 pub fn App.new(cemetery: Cemetery) -> App {
   App {
@@ -47,7 +50,12 @@ pub fn App.finish_story(edit self) {
 
 pub fn App.people(self) -> [Life] { @cemetery.people.value }
 
-pub fn App.attempt(self) -> read Attempt { @attempts[@story] }
+pub fn App.attempt(self) -> read Attempt {
+  // The lives on the scroll are the ones that the challenge was proved on.
+  claim result.challenge.people.value == @people()
+
+  @attempts[@story]
+}
 
 pub fn App.move_years(edit self, years: Int) { @scroll.move_years(@cemetery.people.value, years) }
 

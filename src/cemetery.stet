@@ -5,7 +5,17 @@ import ./lives { Life }
 import ./stories
 import ./town
 
-pub data Cemetery { number: u32, people: Frozen<List<Life>>, challenges: List<Challenge> }
+pub type Cemetery {
+  pub readonly number: u32,
+  pub readonly people: Frozen<List<Life>>,
+  pub readonly challenges: List<Challenge>,
+}
+  // Each challenge was proved on the lives that are buried here.
+  claim every challenge in @challenges { challenge.people.value == @people.value }
+
+  // Every story is set, and the first takes three people, as in the spec's question.
+  claim @challenges.map(challenge => challenge.story) == stories.all
+  claim @challenges.first()?.shortest.size == 3
 
 // A witness, someone who heard it from them, and the last lamplighter.
 const opening_chain_size = 3
@@ -21,6 +31,12 @@ pub fn Cemetery.new(number: u32) -> Cemetery {
 }
 
 fn set_challenges(people: Frozen<List<Life>>) -> List<Challenge>? {
+  claim if result is some(set) {
+    (every challenge in set { challenge.people.value == people.value })
+      and set.map(challenge => challenge.story) == stories.all
+      and set.first()?.shortest.size == 3
+  }
+
   var challenges = List<Challenge>()
   for story in stories.all {
     challenges.push(try Challenge.of(people, story))

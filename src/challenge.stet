@@ -23,6 +23,10 @@ pub type Challenge {
 
 // Returns none if the story's trade had no single last hand, or if the story can't reach them.
 pub fn Challenge.of(people: Frozen<List<Life>>, story: Story) -> Challenge? {
+  claim if result is some(challenge) {
+    challenge.people.value == people.value and challenge.story == story
+  }
+
   target = try last_hand(people.value, story.last_of)
   starts = witnesses(people.value, story.event)
   shortest = try search.shortest(people.value, starts, target)
