@@ -1,3 +1,5 @@
+import ./places { site }
+
 test "every story is set, and the last one crosses four centuries" {
   set_time_limit(120s)
   cemetery = Cemetery.new(each(0, 1, 2, 4_294_967_295))
@@ -6,4 +8,20 @@ test "every story is set, and the last one crosses four centuries" {
 
   longest = cemetery.challenges[stories.all.size - 1]
   expect cemetery.people.value[longest.target].died - longest.story.event.year >= 398
+}
+
+test "each target was the last to work at a trade that closed, and was born after the event" {
+  set_time_limit(120s)
+  cemetery = Cemetery.new(each(1, 42, 656, 4_294_967_295))
+  people = cemetery.people.value
+  for challenge in cemetery.challenges {
+    (target, place) = (people[challenge.target], challenge.story.last_of)
+    expect site(place).kind is :trade and site(place).closes < lives.last_year
+    expect target.born > challenge.story.event.year
+
+    job = target.stays.last_where(stay => stay.place == place) else panic("they worked there")
+    expect job.role is :worker
+    expect people.filter(life => life.stays.any(stay => stay.place == place and stay.to >= job.to))
+      == [target]
+  }
 }

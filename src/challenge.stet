@@ -21,6 +21,20 @@ pub type Challenge {
     }
   }
 
+  // The target is the last of their trade.
+  claim is_last_at(@people.value, @story.last_of, @target)
+
+// The person was still at the place after everyone else had left it for good.
+pub spec fn is_last_at(people: [Life], place: Place, person: Person) -> Bool {
+  person < people.size and any last in people[person].stays {
+    last.place == place and every other, life in people {
+      every stay in life.stays {
+        if other != person and stay.place == place { stay.to < last.to }
+      }
+    }
+  }
+}
+
 // Returns none if the story's trade had no single last hand, or if the story can't reach them.
 pub fn Challenge.of(people: Frozen<List<Life>>, story: Story) -> Challenge? {
   claim if result is some(challenge) {
@@ -56,13 +70,28 @@ fn witnesses(people: [Life], event: Scene) -> List<Link> {
 
 // Returns the one person who was still at the place after all the others had left.
 fn last_hand(people: [Life], place: Place) -> Person? {
-  var departures = List<(Int, Person)>()
-  for person, life in people {
-    for stay in life.stays {
-      if stay.place == place { departures.push((stay.to, person)) }
-    }
+  claim every person: Person { (result == person) == is_last_at(people, place, person) }
+
+  departures = people.map(life => departure(life, place))
+  last = try departures.find_max_by(year => year)
+  if departures[last] == never_there { return none }
+  for other, year in departures {
+    if other != last and year == departures[last] { return none }
   }
 
-  (year, person) = try departures.max()
-  if departures.count(departure => departure.0 == year) == 1 { person } else { none }
+  last
+}
+
+// This is before any year.
+const never_there = 0
+
+// Returns the last year that the person spent at the place.
+fn departure(life: Life, place: Place) -> Int {
+  claim result == never_there
+    or any stay in life.stays { stay.place == place and stay.to == result }
+  claim every stay in life.stays {
+    if stay.place == place { stay.to <= result }
+  }
+
+  life.stays.filter(stay => stay.place == place).map(stay => stay.to).max() else never_there
 }
