@@ -5,6 +5,7 @@ import ./inscription
 import ./lens { Lens }
 import ./lives { Life, Person }
 import ./scroll { Scroll }
+import ./telling { Link }
 
 // A reply to the last key, which is shown until the next one.
 pub type Notice = refused | hint(Hint)
@@ -36,6 +37,8 @@ pub fn App.new(cemetery: Cemetery) -> App {
 
 // Goes to the current story, where its chain was left.
 pub fn App.open_story(edit self) {
+  claim @attempts == old @attempts
+
   @is_choosing = false
   @tells_shortest = false
   @look_through(:everyone)
@@ -44,6 +47,8 @@ pub fn App.open_story(edit self) {
 
 // Goes back to the stories, and offers the next one.
 pub fn App.finish_story(edit self) {
+  claim @attempts == old @attempts
+
   @is_choosing = true
   @story = (@story + 1) % @attempts.size
 }
@@ -83,7 +88,24 @@ pub fn App.go_to_teller(edit self) {
   @go_to(@attempt().chain.last()?.person else Lens.listeners.rows(@attempt())[0])
 }
 
+// Every story but the current one has the chain that it had `before`.
+spec fn App.keeps_other_chains(self, before: App) -> Bool {
+  @story == before.story
+    and @attempts.size == before.attempts.size
+    and every story, attempt in @attempts { story == @story or attempt == before.attempts[story] }
+}
+
 pub fn App.mark(edit self) {
+  claim @keeps_other_chains(old self)
+
+  // It marks the person who was selected, if the story can pass to them.
+  spec person = (old self).scroll.selected()
+  claim if (old self).attempt().chance_for(person) is some(scene) {
+    @attempt().chain == (old self).attempt().chain + [Link { person, scene }]
+  } else {
+    @attempts == old @attempts and @notice == :refused
+  }
+
   if @attempts[@story].mark(@scroll.selected()) {
     @look_through(:listeners)
   } else {
@@ -92,6 +114,11 @@ pub fn App.mark(edit self) {
 }
 
 pub fn App.take_back(edit self) {
+  claim @keeps_other_chains(old self)
+
+  spec before = (old self).attempt().chain
+  claim @attempt().chain == before[..max(before.size - 1, 0)]
+
   person = @attempts[@story].take_back() else return
   @tells_shortest = false
   @look_through(:listeners)
@@ -99,6 +126,8 @@ pub fn App.take_back(edit self) {
 }
 
 pub fn App.ask_for_hint(edit self) {
+  claim @attempts == old @attempts
+
   hint = @attempt().hint() else return
   @notice = :hint(hint)
   if hint is :next(person, _) { @go_to(person) } else { @go_to_teller() }

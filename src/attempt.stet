@@ -1,5 +1,5 @@
 // The chain that a player is marking.
-import ./chains { ends_with, is_from_witness }
+import ./chains { ends_with, has_no_repeats, is_from_witness }
 import ./challenge { Challenge }
 import ./lives { Life, Person }
 import ./search
@@ -9,6 +9,10 @@ pub type Attempt { pub readonly challenge: Challenge, pub readonly chain: List<L
   // Whatever the player does, their chain keeps the rules.
   claim @chain.is_empty()
     or is_from_witness(@challenge.people.value, @challenge.story.event, @chain)
+
+  // Nobody is in it twice, and it never goes on past the target.
+  claim has_no_repeats(@chain)
+  claim every index in 0..@chain.size - 1 { @chain[index].person != @challenge.target }
 
 pub type Hint =
   | next(Person, total: Int)  // The best chain from here goes through them, and has `total` people.
@@ -83,7 +87,16 @@ pub fn Attempt.mark(edit self, person: Person) -> Bool {
 }
 
 // Takes the last person off the chain, and returns who that was.
-pub fn Attempt.take_back(edit self) -> Person? { @chain.pop()?.person }
+pub fn Attempt.take_back(edit self) -> Person? {
+  claim identical(@challenge, old @challenge)
+  claim if (old @chain).last() is some(last) {
+    result == last.person and @chain + [last] == old @chain
+  } else {
+    result is none and @chain.is_empty()
+  }
+
+  @chain.pop()?.person
+}
 
 // Returns none once the challenge is solved.
 pub fn Attempt.hint(self) -> Hint? {

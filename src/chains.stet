@@ -30,3 +30,9 @@ pub spec fn is_from_witness(people: [Life], event: Scene, chain: [Link]) -> Bool
     and chain[0].scene == event
     and could_learn(people[chain[0].person], event)
 }
+
+pub spec fn has_no_repeats(chain: [Link]) -> Bool {
+  every later in 0..chain.size {
+    every earlier in 0..later { chain[earlier].person != chain[later].person }
+  }
+}
