@@ -1,9 +1,11 @@
 // The chain that a player is marking.
 import ./chains { ends_with, has_no_repeats, is_from_witness }
-import ./challenge { Challenge }
+import ./challenge { Challenge, shortest_has_no_repeats }
 import ./lives { Life, Person }
 import ./search
 import ./telling { Link, Scene, could_learn, could_tell }
+
+part proofs/attempt
 
 pub type Attempt { pub readonly challenge: Challenge, pub readonly chain: List<Link> = [] }
   // Whatever the player does, their chain keeps the rules.
@@ -50,6 +52,13 @@ pub spec fn Attempt.could_join(self, person: Person, scene: Scene) -> Bool {
     } else {
       scene == @challenge.story.event and could_learn(people[person], scene)
     }
+}
+
+// `solution` solves the challenge, and begins with the player's chain.
+pub spec fn Attempt.could_become(self, solution: [Link]) -> Bool {
+  @challenge.is_solved_by(solution)
+    and @chain.size <= solution.size
+    and solution[..@chain.size] == @chain
 }
 
 // Returns when and where the person would learn the story, if they can be marked next.

@@ -36,3 +36,27 @@ pub spec fn has_no_repeats(chain: [Link]) -> Bool {
     every earlier in 0..later { chain[earlier].person != chain[later].person }
   }
 }
+
+// The chain without the people after `first`, up to and including `second`.
+pub spec fn shortcut(chain: [Link], first: Int, second: Int) -> [Link] {
+  if 0 <= first < second < chain.size { chain[..first + 1] + chain[second + 1..] } else { chain }
+}
+
+// If someone is in a chain twice, the people in between can be left out.
+pub proof fn repeat_has_shortcut(people: [Life], chain: [Link], first: Int, second: Int) {
+  require is_unbroken(people, chain) and 0 <= first < second < chain.size
+  require chain[first].person == chain[second].person
+
+  spec shorter = shortcut(chain, first, second)
+  claim is_unbroken(people, shorter) and ends_with(shorter, chain[chain.size - 1].person)
+  claim shorter.size < chain.size and shorter[0] == chain[0]
+
+  years_rise(people, chain, first, second)
+}
+
+proof fn years_rise(people: [Life], chain: [Link], first: Int, second: Int) {
+  require is_unbroken(people, chain) and 0 <= first <= second < chain.size
+  claim chain[first].scene.year <= chain[second].scene.year
+
+  if first < second { years_rise(people, chain, first, second - 1) }
+}

@@ -1,5 +1,5 @@
 // A story, the person that it has to reach, and the shortest way there.
-import ./chains { ends_with, grows_from, is_from_witness }
+import ./chains { ends_with, grows_from, has_no_repeats, is_from_witness }
 import ./lives { Life, Person, Place }
 import ./search
 import ./stories { Story }
@@ -31,6 +31,25 @@ pub spec fn is_last_at(people: [Life], place: Place, person: Person) -> Bool {
       every stay in life.stays {
         if other != person and stay.place == place { stay.to < last.to }
       }
+    }
+  }
+}
+
+pub spec fn Challenge.is_solved_by(self, chain: [Link]) -> Bool {
+  is_from_witness(@people.value, @story.event, chain) and ends_with(chain, @target)
+}
+
+// A player can't mark anyone twice, and never needs to.
+pub proof fn shortest_has_no_repeats(challenge: Challenge) {
+  claim has_no_repeats(challenge.shortest)
+
+  chain = challenge.shortest
+  prove every second in 0..chain.size {
+    every first in 0..second { chain[first].person != chain[second].person }
+  } by {
+    if chain[first].person == chain[second].person {
+      chains.repeat_has_shortcut(challenge.people.value, chain, first, second)
+      prove challenge.is_solved_by(chains.shortcut(chain, first, second))
     }
   }
 }
