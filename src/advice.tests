@@ -30,3 +30,16 @@ test "only those who could tell the target are said to have met them" {
   attempt = after_marking([])
   expect [0, 1, 2, 3, 4].filter(person => met_target(attempt, person)) == [2]
 }
+
+fn hint_after(people: [Person]) -> Text {
+  attempt = after_marking(people)
+  hint_text(attempt, attempt.hint() else panic("it isn't solved"))
+}
+
+test hint_after {
+  []        => "Try Ann, who is on a shortest chain."
+  [0]       => "Try Ann, who is on a shortest chain."
+  [0, 1]    => "Try Ann to finish in 4, or step back with u to do better."
+  [0, 3]    => "This is a dead end. Press u to take the last person back."
+  [0, 2, 1] => "Someone earlier in your chain is better placed. Press u to step back."
+}

@@ -1,5 +1,5 @@
 // The chain that a player is marking.
-import ./chains { ends_with, has_no_repeats, is_from_witness }
+import ./chains { ends_with, grows_from, has_no_repeats, is_from_witness }
 import ./challenge { Challenge, shortest_has_no_repeats }
 import ./lives { Life, Person }
 import ./search
@@ -107,12 +107,88 @@ pub fn Attempt.take_back(edit self) -> Person? {
   @chain.pop()?.person
 }
 
+// The player could mark the person next, and go on to finish with `total` people.
+pub spec fn Attempt.could_finish(self, person: Person, total: Int) -> Bool {
+  any solution: List<Link> {
+    @could_become(solution)
+      and has_no_repeats(solution)
+      and @chain.size < solution.size == total
+      and solution[@chain.size].person == person
+  }
+}
+
+// Taking back some of the chain, but not all of it, does better than any way of going on.
+pub spec fn Attempt.has_detour(self) -> Bool {
+  any better: List<Link> {
+    @challenge.is_solved_by(better)
+      and better.first() == @chain.first()
+      and every other: List<Link> {
+        if @could_become(other) { better.size < other.size }
+      }
+  }
+}
+
 // Returns none once the challenge is solved.
 pub fn Attempt.hint(self) -> Hint? {
-  if @is_solved() { return none }
-  teller = @chain.last() else return :next(@challenge.shortest[0].person, @challenge.shortest.size)
-  rest = search.shortest(@challenge.people.value, [teller], @challenge.target) else return :dead_end
+  claim match result {
+    none => ends_with(@chain, @challenge.target)
+    some(:dead_end) => every solution: List<Link> { not @could_become(solution) }
+    some(:detour) => @has_detour()
+    some(:next(person, total)) => @could_finish(person, total)
+  }
 
-  if rest[1..].any(link => @link_of(link.person) is not none) { return :detour }
-  :next(rest[1].person, @chain.size + rest.size - 1)
+  // Nobody could finish from here with fewer people than a hint says.
+  claim if result is some(:next(_, total)) {
+    total >= @challenge.shortest.size and every other: List<Link> {
+      if @could_become(other) { total <= other.size }
+    }
+  }
+
+  // A player who can still equal the shortest chain is never sent back, or led astray.
+  claim every solution: List<Link> {
+    if @could_become(solution) and @chain.size < solution.size == @challenge.shortest.size {
+      result is some(:next(_, total)) and total == solution.size
+    }
+  }
+
+  if @is_solved() { return none }
+  best = @best_finish() else return :dead_end
+  if has_repeat(best) {
+    proof repeat_is_detour(self, best)
+    return :detour
+  }
+
+  :next(best[@chain.size].person, best.size)
+}
+
+// Returns a shortest solution that begins with the player's chain. It may go back through someone
+// who is already there.
+fn Attempt.best_finish(self) -> List<Link>? {
+  claim if result is some(best) { @could_become(best) }
+  claim every other: List<Link> {
+    if @could_become(other) { result is some(best) and best.size <= other.size }
+  }
+
+  teller = @chain.last() else return @challenge.shortest
+  prove every other: List<Link> {
+    if @could_become(other) {
+      grows_from(@challenge.people.value, [teller], other[@chain.size - 1..])
+        and ends_with(other[@chain.size - 1..], @challenge.target)
+    }
+  }
+
+  rest = try search.shortest(@challenge.people.value, [teller], @challenge.target)
+  @chain + rest[1..]
+}
+
+fn has_repeat(chain: [Link]) -> Bool {
+  claim result == not has_no_repeats(chain)
+
+  for later in 0..chain.size {
+    for earlier in 0..later {
+      if chain[earlier].person == chain[later].person { return true }
+    }
+  }
+
+  false
 }

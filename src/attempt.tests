@@ -1,3 +1,4 @@
+import ./model
 import ./samples { life, story, village }
 
 fn after_marking(people: [Person]) -> Attempt {
@@ -49,6 +50,65 @@ test "a hint never names someone who is already in the chain" {
   expect attempt.mark(0) and attempt.mark(1) and attempt.hint() == :detour
 }
 
+// The size of the model's best solution that keeps the first `kept` people of the chain.
+fn fewest_keeping(attempt: Attempt, kept: Size) -> Int? {
+  (people, target) = (attempt.people(), attempt.challenge.target)
+  if kept > 0 {
+    learned = attempt.chain[kept - 1].scene.year
+    return model.fewest_people(people, marked(attempt)[..kept], learned, target)
+  }
+
+  var sizes = List<Int>()
+  for person, someone in people {
+    if someone.born > 1700 or not model.is_there(someone, 0, 1707) { continue }
+    if model.fewest_people(people, [person], 1707, target) is some(size) { sizes.push(size) }
+  }
+
+  sizes.min()
+}
+
+fn check_hint(attempt: Attempt) {
+  size = attempt.chain.size
+  fewest = fewest_keeping(attempt, size)
+  match attempt.hint() {
+    none => expect fewest == size
+    some(:dead_end) => expect fewest is none
+    some(:detour) =>
+      expect fewest_keeping(attempt, 1) is some(better) and better < (fewest else Int.max_value())
+    some(:next(person, total)) => {
+      var next = copy attempt
+      expect fewest == total and next.mark(person) and fewest_keeping(next, size + 1) == total
+    }
+  }
+}
+
+// Checks the hint for every chain that begins with this one, and returns those hints.
+fn check_all_hints(attempt: Attempt) -> List<Hint?> {
+  check_hint(attempt)
+  var hints: List<Hint?> = [attempt.hint()]
+  for person in 0..attempt.people().size {
+    var next = copy attempt
+    if next.mark(person) { hints.append(check_all_hints(next)) }
+  }
+
+  hints
+}
+
+test "every hint is true, for every chain that can be marked in some hamlets" {
+  set_time_limit(120s)
+  var hints = List<Hint?>()
+  for seed in 0..200 {
+    challenge =
+      Challenge.of(Frozen.of(samples.hamlet(u32(seed))), story(u8(seed % 3))) else continue
+    hints.append(check_all_hints(Attempt.new(challenge)))
+  }
+
+  // The hamlets have to give plenty of each kind.
+  expect hints.count(hint => hint == :dead_end) >= 20
+  expect hints.count(hint => hint == :detour) >= 20
+  expect hints.count(hint => hint is some(:next(_, _))) >= 20
+}
+
 test "hints lead to the end from any chain, in as many people as they promise" (
   seed: u32,
   place: u8,
@@ -58,6 +118,7 @@ test "hints lead to the end from any chain, in as many people as they promise" (
   var attempt = Attempt.new(challenge), promised: Int? = none
   for pick in picks { _ = attempt.mark(Int(pick) % 6) }
   for _ in 0..12 {
+    check_hint(attempt)
     match attempt.hint() else break {
       :dead_end | :detour => expect attempt.take_back() is not none and promised is none
       :next(person, total) => {

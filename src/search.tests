@@ -1,3 +1,4 @@
+import ./model { fewest_people }
 import ./samples { life }
 
 const start = Link { person: 0, scene: Scene { place: 0, year: 1707 } }
@@ -26,30 +27,6 @@ test "there's no chain through a meeting that came too soon" {
   expect shortest(people, [start], 2) is none
   expect shortest(people, [], 0) is none
   expect shortest(people, [start], 0) == [start]
-}
-
-// This model is from the spec's words. It tries every order of people in every year.
-fn is_there(someone: Life, place: Int, year: Int) -> Bool {
-  someone.stays.any(stay => stay.place == place and stay.from <= year and year <= stay.to)
-}
-
-fn fewest_people(people: [Life], told: [Person], learned: Int, target: Person) -> Int? {
-  teller = told[told.size - 1]
-  if teller == target { return told.size }
-
-  var sizes = List<Int>()
-  for listener, someone in people {
-    if told.has(listener) { continue }
-    for year in learned + 1..=someone.died {
-      met = [0, 1, 2].any(
-        place => is_there(people[teller], place, year) and is_there(someone, place, year)
-      )
-      if not met or year - someone.born < 7 { continue }
-      if fewest_people(people, told + [listener], year, target) is some(size) { sizes.push(size) }
-    }
-  }
-
-  sizes.min()
 }
 
 test "it agrees with trying every chain" (seed: u32) {

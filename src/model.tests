@@ -1,0 +1,27 @@
+// A slow model of the rule, from the spec's words, for the three places of `samples.hamlet`. It
+// shares no code with the game.
+import ./lives { Life, Person }
+
+pub fn is_there(someone: Life, place: Int, year: Int) -> Bool {
+  someone.stays.any(stay => stay.place == place and stay.from <= year and year <= stay.to)
+}
+
+// Tries every order of people in every year, after those who have been `told`.
+pub fn fewest_people(people: [Life], told: [Person], learned: Int, target: Person) -> Int? {
+  teller = told[told.size - 1]
+  if teller == target { return told.size }
+
+  var sizes = List<Int>()
+  for listener, someone in people {
+    if told.has(listener) { continue }
+    for year in learned + 1..=someone.died {
+      met = [0, 1, 2].any(
+        place => is_there(people[teller], place, year) and is_there(someone, place, year)
+      )
+      if not met or year - someone.born < 7 { continue }
+      if fewest_people(people, told + [listener], year, target) is some(size) { sizes.push(size) }
+    }
+  }
+
+  sizes.min()
+}
