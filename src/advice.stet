@@ -3,7 +3,7 @@ import ./attempt { Attempt, Hint }
 import ./challenge { Challenge }
 import ./lives { Life, Person }
 import ./places { site }
-import ./telling { Link, Scene }
+import ./telling { Link, Scene, could_learn, could_tell, was_at }
 
 pub fn target_title(challenge: Challenge) -> Text { "the last {site(challenge.story.last_of).job}" }
 
@@ -11,6 +11,9 @@ pub fn when_and_where(scene: Scene) -> Text { "in {scene.year} at {site(scene.pl
 
 // Says how the story could reach this person next, or why it can't.
 pub fn verdict(attempt: Attempt, person: Person) -> Text {
+  // A finished chain refuses everyone, and none of these reasons would be true.
+  require not attempt.is_solved()
+
   life = attempt.life(person)
   verb = if attempt.chain.is_empty() or attempt.chain[0].person == person { "Saw" } else { "Heard" }
   if attempt.link_of(person) is some(link) {
@@ -38,6 +41,8 @@ fn no_witness(life: Life, event: Scene) -> Text {
 }
 
 fn no_listener(teller: Life, link: Link, listener: Life) -> Text {
+  proved require every scene: Scene { not could_tell(teller, link.scene.year, listener, scene) }
+
   name = teller.given_name
   match telling.obstacle(teller, link.scene.year, listener) {
     :lives_apart => "Was never alive at the same time as {name}."
@@ -49,6 +54,24 @@ fn no_listener(teller: Life, link: Link, listener: Life) -> Text {
 
 // A clue to the end of the chain: this person could tell the target, if they knew in time.
 pub fn met_target(attempt: Attempt, person: Person) -> Bool {
+  // Someone who learns a story at seven can first tell it at eight.
+  spec people = attempt.challenge.people.value
+  claim result
+    == (person != attempt.challenge.target and any scene: Scene {
+      was_at(people[person], scene)
+        and scene.year - people[person].born >= 8
+        and could_learn(people[attempt.challenge.target], scene)
+    })
+
+  // The clue is never missing from the last teller of a solution.
+  claim every solution: List<Link> {
+    if attempt.challenge.is_solved_by(solution)
+        and solution.get(solution.size - 2)?.person == person
+        and person != attempt.challenge.target {
+      result
+    }
+  }
+
   life = attempt.life(person)
   target = attempt.challenge.target
   person != target

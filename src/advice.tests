@@ -1,3 +1,4 @@
+import ./model
 import ./samples { life, story, village }
 
 fn after_marking(people: [Person]) -> Attempt {
@@ -29,6 +30,68 @@ test "each refusal has its reason" {
 test "only those who could tell the target are said to have met them" {
   attempt = after_marking([])
   expect [0, 1, 2, 3, 4].filter(person => met_target(attempt, person)) == [2]
+}
+
+// How the verdict should begin, for someone who isn't in the chain.
+fn model_verdict(teller: Life, learned: Int, listener: Life) -> Text {
+  years = model.years_together(teller, listener)
+  if years.first_where(year => year > learned and year >= listener.born + 7) is some(first) {
+    return "Ann could tell her in {first} at "
+  }
+
+  last = years.last() else {
+    if max(teller.born, listener.born) > min(teller.died, listener.died) {
+      return "Was never alive"
+    }
+
+    return "Never shared a place"
+  }
+
+  if last <= learned {
+    return "Last met Ann in {last}, but she can only tell it after {learned}."
+  }
+
+  "Last met Ann in {last}, but at {last - listener.born} was too young"
+}
+
+fn model_witness_verdict(someone: Life) -> Text {
+  age = 1707 - someone.born
+  if not model.is_there(someone, 0, 1707) { return "Not a witness." }
+  if age < 7 {
+    "Was there, but at {age} was too young"
+  } else {
+    "Saw it in 1707 at Quay School, aged {age}."
+  }
+}
+
+test "every verdict is true, for every chain that can be marked in some hamlets" {
+  var verdicts = List<Text>()
+  for seed in 0..400 {
+    for attempt in samples.hamlet_attempts(u32(seed)) {
+      if attempt.is_solved() { continue }
+      for person, someone in attempt.people() {
+        expected = if attempt.chain.find_where(link => link.person == person) is some(index) {
+          "{if index == 0 { "Saw" } else { "Heard" }} it in {attempt.chain[index].scene.year} at "
+        } else if attempt.chain.last() is some(teller) {
+          model_verdict(attempt.life(teller.person), teller.scene.year, someone)
+        } else {
+          model_witness_verdict(someone)
+        }
+
+        expect verdict(attempt, person).starts_with(expected)
+        verdicts.push(expected)
+      }
+    }
+  }
+
+  // The hamlets have to give plenty of each kind.
+  for words in [
+    "aged", "Was there", "Not a witness", "could tell", "never alive", "Never shared", "only tell",
+  ] {
+    expect verdicts.count(text => text.contains(words)) >= 20
+  }
+
+  expect verdicts.count(text => text.contains("Last met") and text.contains("too young")) >= 20
 }
 
 fn hint_after(people: [Person]) -> Text {

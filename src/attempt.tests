@@ -82,25 +82,14 @@ fn check_hint(attempt: Attempt) {
   }
 }
 
-// Checks the hint for every chain that begins with this one, and returns those hints.
-fn check_all_hints(attempt: Attempt) -> List<Hint?> {
-  check_hint(attempt)
-  var hints: List<Hint?> = [attempt.hint()]
-  for person in 0..attempt.people().size {
-    var next = copy attempt
-    if next.mark(person) { hints.append(check_all_hints(next)) }
-  }
-
-  hints
-}
-
 test "every hint is true, for every chain that can be marked in some hamlets" {
   set_time_limit(120s)
   var hints = List<Hint?>()
   for seed in 0..200 {
-    challenge =
-      Challenge.of(Frozen.of(samples.hamlet(u32(seed))), story(u8(seed % 3))) else continue
-    hints.append(check_all_hints(Attempt.new(challenge)))
+    for attempt in samples.hamlet_attempts(u32(seed)) {
+      check_hint(attempt)
+      hints.push(attempt.hint())
+    }
   }
 
   // The hamlets have to give plenty of each kind.

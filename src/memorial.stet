@@ -5,6 +5,7 @@ import ./attempt { Attempt }
 import ./ink
 import ./inscription
 import ./lives { Person, Stay }
+import ./telling { Scene, was_at }
 
 pub const stone_columns = 50
 pub const max_stone_rows = 15
@@ -79,5 +80,15 @@ pub fn stay_runs(attempt: Attempt, person: Person, number: Int?, stay: Stay) -> 
 }
 
 fn is_shared(attempt: Attempt, person: Person, stay: Stay, other: Person) -> Bool {
-  person != other and attempt.life(other).stays.any(theirs => theirs.overlaps(stay))
+  claim result
+    == (person != other and any scene: Scene {
+      scene.place == stay.place
+        and stay.from <= scene.year <= stay.to
+        and was_at(attempt.challenge.people.value[other], scene)
+    })
+
+  theirs =
+    attempt.life(other).stays.first_where(each_stay => each_stay.overlaps(stay)) else return false
+  prove was_at(attempt.life(other), Scene { place: stay.place, year: max(stay.from, theirs.from) })
+  person != other
 }

@@ -6,6 +6,17 @@ pub fn is_there(someone: Life, place: Int, year: Int) -> Bool {
   someone.stays.any(stay => stay.place == place and stay.from <= year and year <= stay.to)
 }
 
+pub fn years_together(one: Life, other: Life) -> List<Int> {
+  var years = List<Int>()
+  for year in one.born..=one.died {
+    if [0, 1, 2].any(place => is_there(one, place, year) and is_there(other, place, year)) {
+      years.push(year)
+    }
+  }
+
+  years
+}
+
 // Tries every order of people in every year, after those who have been `told`.
 pub fn fewest_people(people: [Life], told: [Person], learned: Int, target: Person) -> Int? {
   teller = told[told.size - 1]
@@ -14,11 +25,8 @@ pub fn fewest_people(people: [Life], told: [Person], learned: Int, target: Perso
   var sizes = List<Int>()
   for listener, someone in people {
     if told.has(listener) { continue }
-    for year in learned + 1..=someone.died {
-      met = [0, 1, 2].any(
-        place => is_there(people[teller], place, year) and is_there(someone, place, year)
-      )
-      if not met or year - someone.born < 7 { continue }
+    for year in years_together(people[teller], someone) {
+      if year <= learned or year - someone.born < 7 { continue }
       if fewest_people(people, told + [listener], year, target) is some(size) { sizes.push(size) }
     }
   }

@@ -1,5 +1,7 @@
 // Small cemeteries for tests.
 import random
+import ./attempt { Attempt }
+import ./challenge { Challenge }
 import ./lives { Life, Place, Stay, Year }
 import ./stories { Story }
 import ./telling { Scene }
@@ -31,6 +33,22 @@ pub fn hamlet(seed: u32) -> List<Life> {
 // A story that was seen at place 0 in 1707, and has to reach the last person at `last_of`.
 pub fn story(last_of: Place) -> Story {
   Story { ..stories.all[0], event: Scene { place: 0, year: 1707 }, last_of }
+}
+
+// Every chain that can be marked in a hamlet, or none if it has no challenge.
+pub fn hamlet_attempts(seed: u32) -> List<Attempt> {
+  challenge = Challenge.of(Frozen.of(hamlet(seed)), story(u8(seed % 3))) else return []
+  continuations(Attempt.new(challenge))
+}
+
+fn continuations(attempt: Attempt) -> List<Attempt> {
+  var found: List<Attempt> = [attempt]
+  for person in 0..attempt.people().size {
+    var next = copy attempt
+    if next.mark(person) { found.append(continuations(next)) }
+  }
+
+  found
 }
 
 // A story can go 0, 2, 4, or the long way round by 0, 1, 2, 4. It can also go to 3, and no further.

@@ -67,22 +67,47 @@ pub fn first_chance(teller: Life, learned: Year, listener: Life) -> Scene? {
   first
 }
 
+pub spec fn met(one: Life, other: Life, scene: Scene) -> Bool {
+  was_at(one, scene) and was_at(other, scene)
+}
+
+pub spec fn met_last(one: Life, other: Life, last: Scene) -> Bool {
+  met(one, other, last) and every scene: Scene {
+    if met(one, other, scene) { scene.year <= last.year }
+  }
+}
+
 // Returns the last year that two people spent at the same place, whatever their ages.
 fn last_meeting(one: Life, other: Life) -> Scene? {
-  var meetings = List<Scene>()
+  claim if result is some(last) { met(one, other, last) }
+  claim every scene: Scene {
+    if met(one, other, scene) { result is some(last) and scene.year <= last.year }
+  }
+
+  var last: Scene? = none
   for a in one.stays {
     for b in other.stays {
-      if a.overlaps(b) {
-        meetings.push(Scene { place: a.place, year: min(a.to, b.to) })
-      }
+      year = min(a.to, b.to)
+      if not a.overlaps(b) { continue }
+      if last is some(found) and found.year >= year { continue }
+      last = Scene { place: a.place, year }
     }
   }
 
-  meetings.max_by(meeting => meeting.year)
+  last
 }
 
 // Explains why `first_chance` found nothing.
 pub fn obstacle(teller: Life, learned: Year, listener: Life) -> Obstacle {
+  proved require every scene: Scene { not could_tell(teller, learned, listener, scene) }
+  claim (result is :lives_apart)
+    == (max(teller.born, listener.born) > min(teller.died, listener.died))
+  claim match result {
+    :lives_apart | :never_met => every scene: Scene { not met(teller, listener, scene) }
+    :before_learning(last) => met_last(teller, listener, last) and last.year <= learned
+    :too_young(last) => met_last(teller, listener, last) and 0 <= last.year - listener.born < 7
+  }
+
   if teller.died < listener.born or listener.died < teller.born { return :lives_apart }
   meeting = last_meeting(teller, listener) else return :never_met
   if meeting.year <= learned { :before_learning(meeting) } else { :too_young(meeting) }
