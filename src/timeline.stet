@@ -1,22 +1,44 @@
 // Lays years out along the columns of a frame, and draws lifetimes there as bars.
 import extra/tui { Frame, Style }
 import ./ink
-import ./lives { Life }
+import ./lives { Life, Year }
 
 // The years from `start` up to `end` fill `width` columns, of which the first is `left`.
 pub data Timeline { start: Int, end: Int, left: Int, width: Size } where start < end
 
+// Returns the column in which the year begins.
 pub fn Timeline.column(self, year: Int) -> Int {
+  claim if @start <= year < @end and @width > 0 { @left <= result < @left + @width }
+
   @left + ((year - @start) * @width).floor_div(@end - @start)
 }
 
 // Returns the first and last years in a cell, which is counted from `left`.
 pub fn Timeline.years_in(self, cell: Size) -> (Int, Int) {
-  from = @start + cell * (@end - @start) / @width
-  (from, max(from, @start + (cell + 1) * (@end - @start) / @width - 1))
+  claim every year: Year {
+    if @column(year) == @left + cell { result.0 <= year <= result.1 }
+  }
+
+  from = @start + (cell * (@end - @start)).ceil_div(@width)
+  to = @start + ((cell + 1) * (@end - @start)).ceil_div(@width) - 1
+
+  // If a year is wider than a cell, none may begin in this one.
+  (min(from, to), to)
 }
 
-// Even one year gets a cell.
+// Returns the first and last columns of a bar. Even one year gets a cell.
+fn Timeline.span(self, from: Int, to: Int) -> (Int, Int) {
+  // A mark for any of its years falls on the bar, so two people who met have bars that overlap.
+  claim every year: Year {
+    if from <= year <= to { result.0 <= @column(year) <= result.1 }
+  }
+
+  // It has no cell that belongs only to other years.
+  claim result.0 == @column(from) and (result.1 == @column(to) or result.1 < @column(to + 1))
+
+  (@column(from), max(@column(to), @column(to + 1) - 1))
+}
+
 pub fn Timeline.draw_span(
   self,
   edit frame: Frame,
@@ -26,9 +48,8 @@ pub fn Timeline.draw_span(
   glyph: Str,
   style: Style,
 ) {
-  first = @column(from)
-  cells = max(@column(to + 1) - first, 1)
-  frame.put(first, row, glyph.repeat(cells), style)
+  (first, last) = @span(from, to)
+  frame.put(first, row, glyph.repeat(last - first + 1), style)
 }
 
 // School and work are drawn over the homes, which last for the whole of a life in the town.
