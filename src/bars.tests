@@ -1,12 +1,6 @@
-import ./challenge { Challenge }
-import ./samples { story, village }
+import ./samples { attempt_among, village }
 
-fn village_after(marks: [Person]) -> Attempt {
-  var attempt =
-    Attempt.new(Challenge.of(Frozen.of(village()), story(2)) else panic("it has a solution"))
-  for person in marks { expect attempt.mark(person) }
-  attempt
-}
+fn village_after(marks: [Person]) -> Attempt { attempt_among(village(), marks) }
 
 // Draws the people with `width` columns for the years.
 fn drawn(
@@ -62,6 +56,11 @@ test "zoomed in, each stay stands under its own years" {
   screen = drawn(village_after([]), [1], :memorials, width: 120, rows: 4)
   expect years_of(screen, 2, "■") == years(1701, 1720)
   expect years_of(screen, 3, "■") == years(1721, 1770)
+}
+
+test "zoomed in, stays have the same marks as on a memorial" {
+  screen = drawn(village_after([0]), [2], :memorials, width: 120, rows: 5)
+  expect years(2, 4).map(row => "{screen[row][1]}{screen[row][2]}") == ["● ", "  ", " ☆"]
 }
 
 test "zoomed out, each life and the target stand under their own years" {

@@ -3,7 +3,11 @@ import ./lives { Life, Person, Stay }
 import ./places { site }
 
 // The homes come first, and then the school and the trades.
-pub fn listed_stays(life: Life) -> List<Stay> { life.stays.sorted_by(stay => not stay.is_home()) }
+pub fn listed_stays(life: Life) -> List<Stay> {
+  claim is_permutation(result, life.stays)
+
+  life.stays.sorted_by(stay => not stay.is_home())
+}
 
 pub fn heading(life: Life) -> Text {
   home = life.stays.filter(stay => stay.is_home()).max_by(stay => stay.to - stay.from)

@@ -1,15 +1,7 @@
-import ./attempt { Attempt }
-import ./samples { story, village }
-
-fn solved(take people: List<Life>, marks: [Person]) -> Attempt {
-  var attempt =
-    Attempt.new(Challenge.of(Frozen.of(people), story(2)) else panic("it has a solution"))
-  for person in marks { expect attempt.mark(person) }
-  attempt
-}
+import ./samples { attempt_among, story, village }
 
 test "a journey gives each telling's year, place and ages" {
-  attempt = solved(village(), [0, 1, 2, 4])
+  attempt = attempt_among(village(), [0, 1, 2, 4])
   told = chapters(attempt.challenge, attempt.chain)
   expect told.map(chapter => chapter.heading)
     == ["1707, Quay School", "1708, Quay School", "1751, The Ferry", "1790, The Boatyard"]
@@ -23,12 +15,12 @@ test "a journey gives each telling's year, place and ages" {
 
 test "only a shortest chain keeps the story from turning into a legend" {
   tale = story(2)
-  best = solved(village(), [0, 2, 4])
+  best = attempt_among(village(), [0, 2, 4])
   expect chapters(best.challenge, best.chain).map(chapter => chapter.quote)
     == [tale.as_seen, tale.as_retold, tale.as_kept]
   expect comparison(best.challenge, best.chain).contains("No chain is shorter")
 
-  longer = solved(village(), [0, 1, 2, 4])
+  longer = attempt_among(village(), [0, 1, 2, 4])
   expect chapters(longer.challenge, longer.chain).map(chapter => chapter.quote)
     == [tale.as_seen, none, tale.as_retold, tale.as_legend]
   expect comparison(longer.challenge, longer.chain)

@@ -2,7 +2,7 @@
 import random
 import ./attempt { Attempt }
 import ./challenge { Challenge }
-import ./lives { Life, Place, Stay, Year }
+import ./lives { Life, Person, Place, Stay, Year }
 import ./stories { Story }
 import ./telling { Scene }
 
@@ -33,6 +33,14 @@ pub fn hamlet(seed: u32) -> List<Life> {
 // A story that was seen at place 0 in 1707, and has to reach the last person at `last_of`.
 pub fn story(last_of: Place) -> Story {
   Story { ..stories.all[0], event: Scene { place: 0, year: 1707 }, last_of }
+}
+
+// The story has to reach the last person at place 2, and `marks` have been marked.
+pub fn attempt_among(take people: List<Life>, marks: [Person]) -> Attempt {
+  var attempt =
+    Attempt.new(Challenge.of(Frozen.of(people), story(2)) else panic("it has a solution"))
+  for person in marks { expect attempt.mark(person) }
+  attempt
 }
 
 // Every chain that can be marked in a hamlet, or none if it has no challenge.

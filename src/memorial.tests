@@ -1,0 +1,45 @@
+import ./samples { attempt_among, village }
+
+type Layout = below | beside
+
+// A screen of 24 rows leaves 19 for the scroll and the memorial.
+fn shown(attempt: Attempt, person: Person, layout: Layout) -> Text {
+  var session = ui.Session.new((80, 19))
+  session
+    .render((edit provider) => with ui.View = edit provider {
+      match layout {
+        :below => plaque(attempt, person)
+        :beside => stone(attempt, person, is_selected: true)
+      }
+    })
+    .text()
+}
+
+test "● marks a stay that was shared with the teller, and ☆ with the target" {
+  screen = shown(attempt_among(village(), [0]), 2, each(Layout.all))
+  expect screen.contains("● 1 1745–1750 Quay School")
+  expect screen.contains("  2 1751–1770 The Ferry")
+  expect screen.contains(" ☆3 1771–1800 The Boatyard")
+}
+
+test "● follows the end of the chain" {
+  layout = each(Layout.all)
+  expect not shown(attempt_among(village(), []), 2, layout).contains("●")
+
+  // Person 1 was at the school too, but had left by 1745.
+  screen = shown(attempt_among(village(), [0, 1]), 2, layout)
+  expect screen.contains("  1 1745–1750 Quay School") and screen.contains("● 2 1751–1770 The Ferry")
+}
+
+test "nobody shares a stay with themselves" {
+  (attempt, layout) = (attempt_among(village(), [0, 2]), each(Layout.all))
+  expect not shown(attempt, 2, layout).contains("●")
+  expect shown(attempt, 4, layout).contains("● 1 1790–1850 The Boatyard")
+}
+
+test "one year together earns a mark, and the year before or after doesn't" {
+  (year, marks) =
+    each((1770, "  "), (1771, "● "), (1789, "● "), (1790, "●☆"), (1800, "●☆"), (1801, " ☆"))
+  attempt = attempt_among(village() + [samples.life(1750, [(2, year, year)])], [0, 2])
+  expect shown(attempt, 5, each(Layout.all)).contains("{marks}1 {year}–{year} The Boatyard")
+}
