@@ -17,6 +17,10 @@ pub type Cemetery {
   claim @challenges.map(challenge => challenge.story) == stories.all
   claim @challenges.first()?.shortest.size == 3
 
+  // The scroll and the memorials rely on these.
+  claim lives.are_in_birth_order(@people.value)
+  claim every life in @people.value { life.fits_screen() }
+
 // A witness, someone who heard it from them, and the last lamplighter.
 const opening_chain_size = 3
 

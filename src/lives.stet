@@ -43,3 +43,15 @@ pub fn Stay.includes(self, place: Place, year: Year) -> Bool {
 pub fn Stay.overlaps(self, other: Stay) -> Bool {
   @place == other.place and @from <= other.to and other.from <= @to
 }
+
+// The screens have room for four homes and four other stays, with a digit for each, and for a bar
+// of under a hundred years.
+pub spec fn Life.fits_screen(self) -> Bool {
+  @stays.count(stay => stay.is_home()) <= 4
+    and @stays.count(stay => not stay.is_home()) <= 4
+    and @died - @born < 100
+}
+
+pub spec fn are_in_birth_order(people: [Life]) -> Bool {
+  every i in 1..people.size { people[i - 1].born <= people[i].born }
+}

@@ -4,6 +4,8 @@ import ./lives { Life, Person, Place, Role, Sex, Stay, Year, first_year, last_ye
 import ./names
 import ./places { Quarter, site }
 
+part proofs/town
+
 const births_per_year = 9
 const last_birth_year = 1960
 
@@ -13,15 +15,24 @@ data Post { place: Place, role: Role }
 // Someone who's alive. They have no home until they've come to the town.
 data Resident { person: Person, home: Post? = none, post: Post? = none }
 
-type Town { rng: Rng, year: Year, people: List<Life> = [], living: List<Resident> = [] }
+// `year` is the first that hasn't been recorded on the memorials.
+type Town { rng: Rng, year: Int, people: List<Life> = [], living: List<Resident> = [] }
+  claim lives.are_in_birth_order(@people)
+  claim every life in @people { life.born <= @year and is_within_limits(life) }
+  claim are_distinct(@living)
+  claim every resident in @living {
+    resident.person < @people.size and is_ready(resident, @people[resident.person], @year)
+  }
 
 // Returns everyone who's buried in the town, in order of birth.
 pub fn invent(take rng: Rng) -> List<Life> {
+  claim lives.are_in_birth_order(result)
+  claim every life in result { life.fits_screen() }
+
   var town = Town { rng, year: first_year }
-  for year in first_year..=last_year {
-    town.year = year
-    town.living.retain(resident => town.people[resident.person].died >= year)
-    if year <= last_birth_year { town.add_births() }
+  while town.year <= last_year {
+    town.bury_dead()
+    if town.year <= last_birth_year { town.add_births() }
     town.marry()
     for index in 0..town.living.size { town.move_house(index) }
     town.leave_posts()
@@ -30,6 +41,7 @@ pub fn invent(take rng: Rng) -> List<Life> {
     town.record_year()
   }
 
+  prove every life in town.people { life.fits_screen() } by { roles_add_up(life.stays) }
   take town.people
 }
 
@@ -39,6 +51,10 @@ fn Town.age(self, resident: Resident) -> Int { @year - @life(resident).born }
 
 fn Town.is_widowed(self, resident: Resident) -> Bool {
   @life(resident).spouse is some(spouse) and @people[spouse].died < @year
+}
+
+fn Town.bury_dead(edit self) {
+  @living.retain(resident => @people[resident.person].died >= @year)
 }
 
 fn Town.add_births(edit self) {
@@ -79,6 +95,7 @@ fn Town.add_birth(edit self, mother: Resident?) {
 }
 
 const arrival_age = 19
+const elder_age = 66
 
 fn lifespan(edit rng: Rng, is_native: Bool) -> Int {
   if is_native and rng.chance(0.08) { return rng.below(arrival_age) }
@@ -96,17 +113,25 @@ fn Town.marry(edit self) {
 
   @rng.shuffle(edit grooms)
   for bride in brides {
+    invariant every index in brides { could_set_up_home(@people, @living, index) }
+    invariant every index in grooms { could_set_up_home(@people, @living, index) }
+
     if not @rng.chance(0.2) { continue }
     groom = grooms.pop() else return
     (wife, husband) = (@living[bride].person, @living[groom].person)
     if @people[wife].surname == @people[husband].surname { continue }
 
-    @people[wife].spouse = husband
-    @people[husband].spouse = wife
-    home = Post { place: @find_house(@living[groom]), role: :householder }
-    @living[bride].home = home
-    @living[groom].home = home
+    house = @find_house(@living[groom])
+    @wed(bride, husband, house)
+    @wed(groom, wife, house)
   }
+}
+
+fn Town.wed(edit self, index: Size, spouse: Person, house: Place) {
+  proved require could_set_up_home(@people, @living, index)
+
+  @people[@living[index].person].spouse = spouse
+  @living[index].home = Post { place: house, role: :householder }
 }
 
 fn Town.move_house(edit self, index: Size) {
@@ -116,7 +141,7 @@ fn Town.move_house(edit self, index: Size) {
   role = resident.home?.role
   if age == arrival_age and (role is none or @rng.chance(0.3)) {
     @living[index].home = Post { place: @find_house(resident), role: :lodger }
-  } else if age >= 66
+  } else if age >= elder_age
       and role != :elder
       and (is_single or @is_widowed(resident))
       and @rng.chance(0.08) {
@@ -211,7 +236,11 @@ fn Town.find_school(edit self, resident: Resident) -> Post? {
 }
 
 fn Town.is_seeking_work(self, resident: Resident) -> Bool {
-  jobs = @life(resident).stays.count(stay => stay.role is :worker | :teacher)
+  claim if result { jobs_had(@people[resident.person]) < 3 }
+
+  stays = @life(resident).stays
+  jobs = stays.count(stay => stay.role is :worker | :teacher)
+  proof roles_add_up(stays)
   working_age <= @age(resident) <= 50 and jobs < max_jobs
 }
 
@@ -229,14 +258,40 @@ fn Town.find_job(edit self, resident: Resident, edit vacancies: List<Place>) -> 
 }
 
 fn Town.record_year(edit self) {
-  for resident in @living {
-    for each_post in [resident.home, resident.post] {
-      if each_post is some(post) { record(edit @people[resident.person], post, @year) }
+  for done, resident in @living {
+    invariant @people.size == (old @people).size
+    invariant every person, life in @people {
+      life.born == (old @people)[person].born and is_within_limits(life)
     }
+
+    invariant every index, other in @living {
+      is_ready(other, @people[other.person], if index < done { @year + 1 } else { @year })
+    }
+
+    record_resident(edit @people[resident.person], resident, @year)
   }
+
+  @year += 1
+}
+
+fn record_resident(edit life: Life, resident: Resident, year: Year) {
+  proved require is_within_limits(life) and is_ready(resident, life, year)
+  claim is_within_limits(life) and is_ready(resident, life, year + 1) and life.born == old life.born
+
+  if resident.home is some(home) { record(edit life, home, year) }
+  if resident.post is some(post) { record(edit life, post, year) }
 }
 
 fn record(edit life: Life, post: Post, year: Year) {
+  claim life.born == old life.born and life.died == old life.died and life.spouse == old life.spouse
+  claim ends_in(life, post, year)
+  claim every stay in old life.stays { stay.role == post.role or life.stays.has(stay) }
+  claim every role: Role {
+    times_as(life.stays, role)
+      == times_as(old life.stays, role)
+        + if role == post.role and not ends_in(old life, post, year - 1) { 1 } else { 0 }
+  }
+
   current = life.stays.find_where(
     stay => stay.place == post.place and stay.role == post.role and stay.to == year - 1
   )
