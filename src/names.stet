@@ -11,16 +11,27 @@ table given_names(sex: Sex, born: Year) -> Str {
   :male   | _           => "Albert Alfred Arthur Cecil Cyril Dennis Eric Ernest Frank Harold Leslie Norman Percy Ronald Sidney Stanley Victor Wilfred"
 }
 
+table rare_names(sex: Sex) -> Str {
+  :female => "Amy Audrey Barbara Beatrix Bridget Celia Charity Damaris Dinah Dorothy Ellen Emma Eunice Faith Frances Helen Honor Hope Jane Julia Keren Leah Lois Lucy Mary Maud Miriam Naomi Patience Rhoda Rose Ruth Selina Tabitha Verity Zillah"
+  :male   => "Aaron Adam Andrew Anthony Asa Basil Bernard Colin David Elias Ezra Felix Francis Gabriel Gideon Gilbert James Jesse Joel John Lewis Luke Mark Nathan Noah Owen Paul Peter Philip Richard Robert Seth Stephen Titus Walter William"
+}
+
 const surname_starts = "Ash Black Bram Brock Cald Carr Crow Dun Fair Fen Gold Hal Hart Hazel Holl Kest Lang Lark Mar Nettle Oak Pen Red Rook Sand Sedge Thorn Wick Win Yar"
 
 const surname_ends =
   "by combe cott den field ford ham hurst ley low more ridge shaw stone ton well wood worth"
 
 // Namesakes are confusing in a chain, so this avoids the names that are taken. A family that has
-// used up the fashionable ones goes back to those of its ancestors.
+// used up the fashionable ones turns to those of other times, and then to rare ones.
 pub fn given_name(edit rng: Rng, sex: Sex, born: Year, taken: [Text]) -> Text {
-  for year in [born, lives.first_year] {
-    free = given_names(sex, year).words().filter(name => not taken.any(other => other == name))
+  for list in [
+    given_names(sex, born),
+    given_names(sex, lives.first_year),
+    given_names(sex, 1720),
+    given_names(sex, lives.last_year),
+    rare_names(sex),
+  ] {
+    free = list.words().filter(name => not taken.any(other => other == name))
     if not free.is_empty() { return free[rng.below(free.size)] }
   }
 

@@ -1,6 +1,8 @@
 import random
+import ./cemetery { Cemetery }
 
-fn first_cemetery() -> List<Life> { invent(random.new(1)) }
+// The first draft of the cemetery with that number.
+fn draft(number: u32) -> List<Life> { invent(random.stream(number, 0)) }
 
 fn stays_in(life: Life, year: Int) -> List<Stay> {
   life.stays.filter(stay => stay.from <= year <= stay.to)
@@ -8,21 +10,15 @@ fn stays_in(life: Life, year: Int) -> List<Stay> {
 
 fn is_home(stay: Stay) -> Bool { site(stay.place).kind is :home | :almshouse }
 
-test "there are thousands of lives, in order of birth" {
-  cemetery = first_cemetery()
-  expect cemetery.size > 3000
-  expect cemetery.map(life => life.born).is_sorted()
+// There are thousands of lives, in order of birth.
+fn check_size_and_order(people: [Life]) {
+  expect people.size > 3000
+  expect people.map(life => life.born).is_sorted()
 }
 
-test "a seed always gives the same cemetery, and another seed doesn't" {
-  cemetery = first_cemetery()
-  expect invent(random.new(1)) == cemetery
-  expect invent(random.new(2)) != cemetery
-}
-
-test "everyone has one home at a time, from birth or arrival until death" {
-  cemetery = first_cemetery()
-  for life in cemetery {
+// Everyone has one home at a time, from birth or arrival until death.
+fn check_homes(people: [Life]) {
+  for life in people {
     arrived = if life.parents.is_empty() { life.born + arrival_age } else { life.born }
     for year in life.born - 1..=life.died + 1 {
       homes = stays_in(life, year).count(is_home)
@@ -31,20 +27,20 @@ test "everyone has one home at a time, from birth or arrival until death" {
   }
 }
 
-test "parents are a married couple, grown up and alive at the birth" {
-  cemetery = first_cemetery()
-  for life in cemetery {
+// Parents are a married couple, grown up and alive at the birth.
+fn check_parents(people: [Life]) {
+  for life in people {
     [mother, father] = life.parents else continue
-    expect cemetery[mother].spouse == father and cemetery[father].spouse == mother
+    expect people[mother].spouse == father and people[father].spouse == mother
     for parent in life.parents {
-      expect cemetery[parent].born + 21 <= life.born <= cemetery[parent].died
+      expect people[parent].born + 21 <= life.born <= people[parent].died
     }
   }
 }
 
-test "nobody is at a school or a trade while it's shut, or at two in one year" {
-  cemetery = first_cemetery()
-  for life in cemetery {
+// Nobody is at a school or a trade while it's shut, or at two in one year.
+fn check_opening_years(people: [Life]) {
+  for life in people {
     for stay in life.stays {
       expect site(stay.place).is_open(stay.from) and site(stay.place).is_open(stay.to)
       expect stays_in(life, stay.from).count(other => not is_home(other)) <= 1
@@ -52,9 +48,9 @@ test "nobody is at a school or a trade while it's shut, or at two in one year" {
   }
 }
 
-test "children go to school, and adults teach" {
-  cemetery = first_cemetery()
-  for life in cemetery {
+// Children go to school, and adults teach.
+fn check_ages_at_work(people: [Life]) {
+  for life in people {
     for stay in life.stays {
       expect (site(stay.place).kind is :school) == (stay.role is :pupil | :teacher)
       if stay.role is :pupil {
@@ -67,25 +63,50 @@ test "children go to school, and adults teach" {
   }
 }
 
-test "every place is used" {
-  cemetery = first_cemetery()
-  used = Set.of(cemetery.flat_map(life => life.stays.map(stay => stay.place)))
+// Every place is used.
+fn check_places_used(people: [Life]) {
+  used = Set.of(people.flat_map(life => life.stays.map(stay => stay.place)))
   expect used.size == places.sites.size
 }
 
-test "a memorial has eight stays at most, so a digit can name each" {
-  cemetery = first_cemetery()
-  expect cemetery.all(life => life.stays.size <= 8)
-}
+// A memorial has eight stays at most, so a digit can name each.
+fn check_stay_count(people: [Life]) { expect people.all(life => life.stays.size <= 8) }
 
-test "hardly anyone is given the name of someone who's alive" {
-  cemetery = first_cemetery()
+// Hardly anyone is given the name of someone who's alive.
+fn check_namesakes(people: [Life]) {
   var last_death = Map<Text, Int>(), namesakes = 0
-  for life in cemetery {
+  for life in people {
     edit died = last_death.get_or_insert(life.name(), 0)
     if died >= life.born { namesakes += 1 }
     died = max(died, life.died)
   }
 
   expect namesakes < 20
+}
+
+fn check_town(people: [Life]) {
+  check_size_and_order(people)
+  check_homes(people)
+  check_parents(people)
+  check_opening_years(people)
+  check_ages_at_work(people)
+  check_places_used(people)
+  check_stay_count(people)
+  check_namesakes(people)
+}
+
+// Inventing a town takes longer than checking it, so each one gets all of the checks.
+test "any town is plausible" (number: u32) { check_town(draft(number)) }
+
+test "the first town is plausible" { check_town(invent(random.new(1))) }
+
+test "so is a town where one family outgrows the names of its time" {
+  check_town(draft(1763))
+  check_town(Cemetery.new(644).people.value)
+}
+
+test "a seed always gives the same cemetery, and another seed doesn't" {
+  people = invent(random.new(1))
+  expect invent(random.new(1)) == people
+  expect invent(random.new(2)) != people
 }
