@@ -40,3 +40,10 @@ test "a cemetery's number has to be in range" {
   Env.arguments = [each("-1", "4294967296", "north")]
   expect main() == 2
 }
+
+test "a number on the command line picks that cemetery" {
+  run_as_written()
+  Env.arguments = ["644"]
+  Stdin.after(2s, "q")
+  expect main() == 0 and Stdout.out.contains("no. 644, where 3,824 are buried")
+}

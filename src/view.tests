@@ -2,7 +2,7 @@
 import random
 import ./cemetery { Cemetery }
 import ./inscription
-import ./lives { Life }
+import ./lives { Life, Person }
 import ./places
 import ./search
 import ./telling { Link }
@@ -16,8 +16,8 @@ const end = "\x1b[F"
 type Player { app: App, session: ui.Session }
 
 // Starts with the first story open.
-fn Player.new(size: (Int, Int) = (80, 24)) -> Player {
-  var player = Player { app: App.new(Cemetery.new(1)), session: ui.Session.new(size) }
+fn Player.new(size: (Int, Int) = (80, 24), cemetery: u32 = 1) -> Player {
+  var player = Player { app: App.new(Cemetery.new(cemetery)), session: ui.Session.new(size) }
   _ = player.press("\r")
   player
 }
@@ -49,14 +49,52 @@ test "a screen of any size can be drawn" {
   }
 }
 
+// The life is taken from the challenge, since that's the one that the rules go by.
+fn Player.check_memorial(edit self, person: Person) {
+  screen = @press("")
+  life = @app.attempt().life(person)
+  expect @app.scroll.selected() == person
+  expect screen.contains(life.name()) and screen.contains("{life.born}–{life.died}")
+  if @app.scroll.zoom is not :memorials { expect screen.contains(inscription.heading(life)) }
+  for stay in life.stays { expect screen.contains(inscription.stay_line(stay)) }
+}
+
 test "every memorial shows all of its stays in full" {
   set_time_limit(120s)
   var player = Player.new(each((80, 24), (120, 24)))
   _ = player.press(home)
-  for _ in 0..player.app.people().size {
-    screen = player.press(down)
-    expect screen.contains(inscription.heading(player.selected()))
-    for stay in player.selected().stays { expect screen.contains(inscription.stay_line(stay)) }
+  for person in 0..player.app.people().size {
+    player.check_memorial(person)
+    player.session.send_keys(down)
+  }
+}
+
+test "so do the first, the last and the fullest in other cemeteries, at each zoom" {
+  set_time_limit(120s)
+  var player = Player.new(cemetery: each(0, 2, 42, 644, 1_000_003, 4_294_967_295))
+  people = copy player.app.people()
+  for person, life in people {
+    if 0 < person < people.size - 1 and life.stays.size < 7 { continue }
+    player.app.scroll.select(person)
+    for size in [(80, 24), (119, 24), (120, 24), (200, 50)] {
+      player.session.resize(size)
+      for zoom in ["--", "+", "+"] {
+        player.session.send_keys(zoom)
+        player.check_memorial(person)
+      }
+    }
+  }
+}
+
+test "each of eight stays has a digit, which shows exactly those who were at its place" {
+  var player = Player.new(cemetery: 644)
+  people = copy player.app.people()
+  person = people.find_where(life => life.stays.size == 8) else panic("someone has eight stays")
+  player.app.scroll.select(person)
+  for index, stay in inscription.listed_stays(people[person]) {
+    expect player.press("{index + 1}").contains("{index + 1} {inscription.stay_line(stay)}")
+    expect player.app.scroll.rows.map(row => people[row])
+      == people.filter(life => life.stays.any(other => other.place == stay.place))
   }
 }
 
