@@ -77,6 +77,8 @@ pub fn App.look_at_stay(edit self, number: Int) {
 }
 
 fn App.go_to(edit self, person: Person) {
+  claim if person < @people().size { @scroll.selected() == person }
+
   if not @scroll.rows.has(person) { @look_through(:everyone) }
   @scroll.select(person)
 }
@@ -127,6 +129,9 @@ pub fn App.take_back(edit self) {
 
 pub fn App.ask_for_hint(edit self) {
   claim @attempts == old @attempts
+
+  // Enter then marks the person that the hint names.
+  claim if @attempt().hint() is some(:next(person, _)) { @scroll.selected() == person }
 
   hint = @attempt().hint() else return
   @notice = :hint(hint)

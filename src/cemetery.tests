@@ -1,3 +1,5 @@
+import codec
+import sha256
 import ./places { site }
 
 test "every story is set, and the last one crosses four centuries" {
@@ -24,4 +26,20 @@ test "each target was the last to work at a trade that closed, and was born afte
     expect people.filter(life => life.stays.any(stay => stay.place == place and stay.to >= job.to))
       == [target]
   }
+}
+
+fn fingerprint(number: u32) -> Text {
+  var hash = sha256.Sha256.new()
+  cemetery = Cemetery.new(number)
+  for life in cemetery.people.value {
+    hash.add("{life.name()} {life.born} {life.died} {life.stays} {life.parents}\n")
+  }
+
+  codec.hex(hash.digest()[..8])
+}
+
+// A number always gives the same lives, so a change to how they're invented mustn't go unnoticed.
+test fingerprint {
+  1             => "86dd089275730ddb"
+  4_294_967_295 => "80264dd90d184c56"
 }

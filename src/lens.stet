@@ -3,6 +3,8 @@ import ./advice
 import ./attempt { Attempt }
 import ./lives { Person, Place }
 import ./places { site }
+import ./scroll { are_in_order }
+import ./telling { Scene }
 
 pub type Lens = everyone | listeners | met_target | place(Place)
 
@@ -27,6 +29,19 @@ fn Lens.shows(self, attempt: Attempt, person: Person) -> Bool {
 
 // Returns the people that it shows, in order of birth.
 pub fn Lens.rows(self, attempt: Attempt) -> List<Person> {
+  claim are_in_order(result)
+
+  // Nobody is hidden from the whole scroll, and no possible listener from the list of those.
+  claim every person in 0..attempt.people().size {
+    if self is :everyone { result.has(person) }
+  }
+
+  claim every person in 0..attempt.people().size {
+    every scene: Scene {
+      if self is :listeners and attempt.could_join(person, scene) { result.has(person) }
+    }
+  }
+
   var found = List<Person>()
   for person in 0..attempt.people().size {
     if @shows(attempt, person) { found.push(person) }

@@ -10,6 +10,13 @@ pub type Scroll {
   pub readonly position: Size = 0,
   pub readonly zoom: Zoom = :lifetimes,
 } where position < rows.size
+  claim are_in_order(@rows)
+
+pub spec fn are_in_order(rows: [Person]) -> Bool {
+  every later in 0..rows.size {
+    every earlier in 0..later { rows[earlier] < rows[later] }
+  }
+}
 
 pub fn Scroll.new(people: [Life]) -> Scroll {
   require not people.is_empty()
@@ -51,12 +58,18 @@ pub fn Scroll.lives_per_row(self, room: Size) -> Size {
 
 // Selects the person, or else the next on the scroll to be born, or else the last.
 pub fn Scroll.select(edit self, person: Person) {
+  claim @rows == old @rows
+  claim if @rows.has(person) { @selected() == person }
+
   @move_by(@rows.partition_point(row => row < person) - @position)
 }
 
 // Puts other lives on the scroll, and keeps the selection as near as it can.
 pub fn Scroll.show(edit self, take rows: List<Person>) {
   require not rows.is_empty()
+  proved require are_in_order(rows)
+  claim @rows == old rows
+  claim if @rows.has((old self).selected()) { @selected() == (old self).selected() }
 
   person = @selected()
   self = Scroll { rows, zoom: @zoom }
