@@ -217,6 +217,28 @@ test "following the hints gives a shortest chain" {
   expect player.press("\rh\rh\r").contains("No chain is shorter")
 }
 
+test "so it does for every story in other cemeteries, and the screen names the right people" {
+  set_time_limit(120s)
+  var player = Player.new(cemetery: each(2, 644, 4_294_967_295))
+  for challenge in copy player.app.cemetery.challenges {
+    var teller: Text? = none
+    for _ in challenge.shortest {
+      screen = player.press("h")
+      name = copy player.selected().given_name
+      expect screen.contains("Try {name}, who is on a shortest chain.")
+
+      // Any key clears the hint.
+      expect player.press(" ")
+        .contains(if teller is some(last) { "▸ {last} could tell" } else { "▸ Saw it" })
+      _ = player.press("\r")
+      teller = name
+    }
+
+    expect player.press("").contains("No chain is shorter")
+    _ = player.press("\r\r")
+  }
+}
+
 test "a hint says when the chain has strayed" {
   var player = Player.new()
   expect player.press("\rh").contains("or step back with u to do better")
