@@ -51,6 +51,7 @@ pub proof fn repeat_has_shortcut(people: [Life], chain: [Link], first: Int, seco
   claim is_unbroken(people, shorter) and ends_with(shorter, chain[chain.size - 1].person)
   claim shorter.size < chain.size and shorter[0] == chain[0]
 
+  // They knew the story sooner the first time, so they could already tell their next listener.
   years_rise(people, chain, first, second)
 }
 

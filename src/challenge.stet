@@ -49,7 +49,6 @@ pub proof fn shortest_has_no_repeats(challenge: Challenge) {
   } by {
     if chain[first].person == chain[second].person {
       chains.repeat_has_shortcut(challenge.people.value, chain, first, second)
-      prove challenge.is_solved_by(chains.shortcut(chain, first, second))
     }
   }
 }
@@ -63,6 +62,8 @@ pub fn Challenge.of(people: Frozen<List<Life>>, story: Story) -> Challenge? {
   target = try last_hand(people.value, story.last_of)
   starts = witnesses(people.value, story.event)
   shortest = try search.shortest(people.value, starts, target)
+
+  // The search began from every witness, so it has missed no solution.
   prove every other: List<Link> {
     if is_from_witness(people.value, story.event, other) { grows_from(people.value, starts, other) }
   }

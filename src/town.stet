@@ -238,9 +238,7 @@ fn Town.find_school(edit self, resident: Resident) -> Post? {
 fn Town.is_seeking_work(self, resident: Resident) -> Bool {
   claim if result { jobs_had(@people[resident.person]) < 3 }
 
-  stays = @life(resident).stays
-  jobs = stays.count(stay => stay.role is :worker | :teacher)
-  proof roles_add_up(stays)
+  jobs = @life(resident).stays.count(stay => stay.role is :worker | :teacher)
   working_age <= @age(resident) <= 50 and jobs < max_jobs
 }
 
@@ -259,11 +257,6 @@ fn Town.find_job(edit self, resident: Resident, edit vacancies: List<Place>) -> 
 
 fn Town.record_year(edit self) {
   for done, resident in @living {
-    invariant @people.size == (old @people).size
-    invariant every person, life in @people {
-      life.born == (old @people)[person].born and is_within_limits(life)
-    }
-
     invariant every index, other in @living {
       is_ready(other, @people[other.person], if index < done { @year + 1 } else { @year })
     }

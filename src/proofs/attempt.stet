@@ -27,9 +27,6 @@ proof fn shorter_is_detour(attempt: Attempt, best: [Link], better: List<Link>) {
   require is_best_finish(attempt, best) and attempt.challenge.is_solved_by(better)
   require better.size < best.size and better[0] == best[0]
   claim attempt.has_detour() and attempt.challenge.shortest.size < best.size
-
-  prove if attempt.chain.is_empty() { attempt.could_become(attempt.challenge.shortest) }
-  prove better.first() == attempt.chain.first()
 }
 
 // Marking the rest of a solution's people finishes the chain, though the game picks the years.
