@@ -23,4 +23,6 @@
 - People keep their surnames when they marry. Those who were born elsewhere have no stays until they arrive at 19.
 - A story arrives with some truth in it by any shortest chain, and as a legend by a longer one.
 - Hints are free. One selects the best next person, or says to step back, and never marks anyone.
+- A hint says to step back whenever its best way on would repeat someone, even if another way on exists.
+- The ☆ beside a name doesn't depend on your chain, so that person may not be able to learn the story in time. The ● and ☆ beside a stay count any year together, at any age.
 - Each story keeps its chain while another is played, but nothing is saved after quitting.

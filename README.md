@@ -9,7 +9,7 @@ This is a terminal game on a scroll of about 3,800 invented lifetimes. Begin wit
  Matthew 1852 → ?                                          1 marked, shortest 3
  Matthew and possible listeners                                       25 of 105
                         1840    1860     1880     1900    1920     1940
-▸  Sophia Halby           ·━━━━◆━━━━━━━━━━━━━━━━━━━━━━━━━━━━━        ·         │
+▸  Sophia Halby           ·━━━━◆━━━━━━━━━━━━━━━━━━━━━━━━━━━━━━       ·         │
 ●  Matthew Dunwood        ·━━━━■■■■■■■■■■■■■■■■■■■■■■■■■■■■■·        ·         │
 ▸  Lydia Kestden          · ━━━━━━━━━━━━━━◆━━━━━━━━━━━━━━━━ ·        ·         │
 ── Matthew Dunwood of Waterside, 1843–1918 ─────────────────────────────────────
@@ -43,14 +43,42 @@ It's laid out for 80 columns by 24 rows or more. From 120 columns, memorials als
 
 These hold for any cemetery. The rule that they're judged by is written out in src/telling.stet and src/chains.stet.
 
-- Your chain always begins with a witness who was at least seven. Each later person shared a place with the one before, in a year after that one learned the story, and was at least seven then.
-- If the story could pass to someone who isn't yet in your unfinished chain, marking them succeeds, and they learn it in the earliest year possible.
-- Every challenge has a chain that keeps the rules, from a witness to its target.
+**Your chain**
+- It always begins with a witness who was at least seven. Each later person shared a place with the one before, in a year after that one learned the story, and was at least seven then. Nobody is in it twice, and it stops at the target.
+- If the story could pass to someone who isn't yet in your unfinished chain, they're listed as a possible listener, marking them succeeds, and they learn it in the earliest year possible.
+- Marking adds just the selected person, and taking back removes just the last. Neither changes the challenge, or another story's chain.
+
+**The challenges**
+- A cemetery has all eight stories, and the first takes three people. Each is set among the same lives that are on the scroll.
+- The target was still at their story's workplace after everyone else had left it for good.
+- Every challenge has a chain that keeps the rules, from a witness to its target. Marking its people in order solves the challenge.
 - No such chain has fewer people than the one that the challenge calls shortest, so yours never does.
 
-## What's only tested, or checked as it runs
+**Hints and reasons**
+- When a hint names someone, it selects them. You can mark them and finish in the number that it gives, and can't finish in fewer without stepping back.
+- At a dead end, nothing that you could add would reach the target. When a hint says that someone earlier is better placed, a chain from the same witness beats every way of going on.
+- While you can still equal the shortest chain, a hint keeps you on one. It never changes a chain.
+- The reason why a teller can't tell someone is true, and so is the year that it says they last met.
+- The ☆ clue is given to exactly those who, aged eight or more, shared a place with the target when the target was at least seven. Whoever tells the target in a solution has it.
+- A stay counts as shared with the teller (●) or the target (☆) exactly when that other person was at its place in one of its years.
 
-- That nobody has a stay before their birth or after their death is checked whenever a life changes.
-- Inventing the town is only tested. So is that inventing it ends with all eight stories set, that a target really is the last of their trade, and that the first story takes three people.
-- The keys and the screens are only tested, including that they show the proved chains and every stay on a memorial, and that each shortest chain can be played through.
-- Hints, the reasons given for a refusal, the ☆ clue and the words of the journey are only tested.
+**The lives**
+- They're in order of birth, and nobody reaches a hundred. Nobody has more than four homes and four other stays, and a memorial's list has each stay once.
+- The columns that are worked out for a bar include the column of each of its years.
+
+### Where the proofs stop
+
+They're about what the game works out, and stop before it's put into words or drawn. They don't cover which key does what. Nor do they say that the game never panics, or that start-up ends: it draws towns until one has all eight stories.
+
+## What's checked as it runs
+
+That nobody has a stay before their birth or after their death is checked whenever a life changes.
+
+## What's only tested
+
+- **Start-up,** in about ten cemeteries. In a few of them, that each target worked at a trade that closed and was born after the event, that the last story crosses four centuries, and that a number keeps giving the same lives.
+- **That a town is plausible,** in 200 drawn towns: one home at a time, married parents, nobody at a place that's shut, and few namesakes.
+- **That a memorial is drawn in full** at 80 by 24 and 120 by 24. That's tested for every life in cemetery 1, for the fullest in six others, and for eight stays and the longest name with every place and role.
+- **Where the bars, ◆, ● and ☆ are drawn,** on hand-made lives.
+- **The words** of hints, refusals and the journey, and the reason why someone isn't a witness. The search, the hints and the refusals are also compared with a slow model, src/model.tests, in random cemeteries of six lives.
+- **The keys,** including that every story can be played to its end in four cemeteries, and that the scroll is narrowed again after each mark.
