@@ -12,6 +12,7 @@ const down = "\x1b[B"
 const right = "\x1b[C"
 const home = "\x1b[H"
 const end = "\x1b[F"
+const page_down = "\x1b[6~"
 
 type Player { app: App, session: ui.Session }
 
@@ -112,6 +113,14 @@ test "zooming in shows the stays of several people" {
   for life in player.app.people()[..2] {
     for stay in life.stays { expect screen.contains(inscription.stay_line(stay)) }
   }
+}
+
+test "zoomed in, PgDn goes to the first memorial that wasn't shown in full" {
+  var player = Player.new()
+  screen = player.press("\t+")
+  expect screen.contains("Enoch Dunwood") and not screen.contains("Susan Hollow")
+  _ = player.press(page_down)
+  expect player.selected().name() == "Enoch Dunwood"
 }
 
 test "Enter marks a witness, and u takes them back" {
