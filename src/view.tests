@@ -12,6 +12,7 @@ const down = "\x1b[B"
 const right = "\x1b[C"
 const home = "\x1b[H"
 const end = "\x1b[F"
+const page_up = "\x1b[5~"
 const page_down = "\x1b[6~"
 
 type Player { app: App, session: ui.Session }
@@ -121,6 +122,42 @@ test "zoomed in, PgDn goes to the first memorial that wasn't shown in full" {
   expect screen.contains("Enoch Dunwood") and not screen.contains("Susan Hollow")
   _ = player.press(page_down)
   expect player.selected().name() == "Enoch Dunwood"
+}
+
+// Returns each screen, from this one until the key moves no further.
+fn Player.pages(edit self, key: Str) -> List<Text> {
+  var screens: List<Text> = [@press("")]
+  loop {
+    position = @app.scroll.position
+    screen = @press(key)
+    if @app.scroll.position == position { return screens }
+    screens.push(screen)
+  }
+}
+
+test "paging either way shows every life, and zoomed in, all of its stays" {
+  set_time_limit(120s)
+  var player = Player.new()
+  _ = player.press(each("\r", "\r+"))
+  (start, key) = each((home, page_down), (end, page_up))
+  listed = player.app.scroll.rows.map(person => player.app.people()[person])
+  is_zoomed_in = player.app.scroll.zoom is :memorials
+  for columns in [80, 120] {
+    for rows in 24..=50 {
+      player.session.resize((columns, rows))
+      player.session.send_keys(start)
+      screens = player.pages(key)
+      for life in listed {
+        stays = if is_zoomed_in { life.stays.map(inscription.stay_line) } else { [] }
+        expect screens.any(
+          screen => screen.contains(life.name()) and stays.all(line => screen.contains(line))
+        )
+      }
+
+      // A page is more than a step.
+      expect screens.size <= listed.size.ceil_div(2) + 1
+    }
+  }
 }
 
 test "Enter marks a witness, and u takes them back" {
