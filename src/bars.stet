@@ -84,7 +84,7 @@ fn draw_memorials(edit frame: Frame, attempt: Attempt, scroll: Scroll) {
   for person in scroll.rows[scroll.position..] {
     if height >= frame.rows { break }
     visible.push(person)
-    height += people[person].stays.size + 2
+    height += memorial_rows(people[person])
   }
 
   timeline =
@@ -104,6 +104,30 @@ fn draw_memorials(edit frame: Frame, attempt: Attempt, scroll: Scroll) {
 
     row += 2
   }
+}
+
+// There's a row for the name, one for each stay, and a gap.
+fn memorial_rows(life: Life) -> Int { life.stays.size + 2 }
+
+pub type Direction = up | down
+
+// Returns how many lives fill the next page in that direction, with `room` rows below the years.
+pub fn page_size(people: [Life], scroll: Scroll, room: Size, direction: Direction) -> Int {
+  if scroll.zoom is not :memorials { return scroll.lives_per_row(room) * room }
+  passed = match direction {
+    :up => scroll.rows[..scroll.position].reversed()
+    :down => copy scroll.rows[scroll.position..]
+  }
+
+  // The last memorial needs no gap.
+  var count = 0, rows_left = room + 1
+  for person in passed {
+    rows_left -= memorial_rows(people[person])
+    if rows_left < 0 { break }
+    count += 1
+  }
+
+  max(count, 1)
 }
 
 // Keeps the selection in the middle, except near the ends.

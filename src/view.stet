@@ -131,11 +131,16 @@ fn scroll_area(edit app: App) {
 
 fn movement_keys(edit app: App, room: Size) {
   step = app.scroll.lives_per_row(room)
-  page = if app.scroll.zoom is :memorials { 5 } else { step * room }
   if ui.is_pressed(:up) or ui.is_pressed(:char('k')) { app.scroll.move_by(-step) }
   if ui.is_pressed(:down) or ui.is_pressed(:char('j')) { app.scroll.move_by(step) }
-  if ui.is_pressed(:page_up) { app.scroll.move_by(-page) }
-  if ui.is_pressed(:page_down) { app.scroll.move_by(page) }
+  if ui.is_pressed(:page_up) {
+    app.scroll.move_by(-bars.page_size(app.people(), app.scroll, room, :up))
+  }
+
+  if ui.is_pressed(:page_down) {
+    app.scroll.move_by(bars.page_size(app.people(), app.scroll, room, :down))
+  }
+
   if ui.is_pressed(:home) { app.scroll.move_by(-app.scroll.rows.size) }
   if ui.is_pressed(:end) { app.scroll.move_by(app.scroll.rows.size) }
   if ui.is_pressed(:left) { app.move_years(-10) }
