@@ -18,3 +18,20 @@ test "each life in a chain is lit from when they learned the story until they pa
   ]
   expect rows[4..] == ["Ann Born1690 1707–1745", "Ann Born1730 1745–1790", "Ann Born1780 1790–1850"]
 }
+
+// Returns the words on the screen, as one line.
+fn told(attempt: Attempt, tells_shortest: Bool = false) -> Text {
+  var session = ui.Session.new((80, 80))
+  frame = session.render((edit provider) => with ui.View = edit provider {
+    show(attempt, tells_shortest)
+  })
+
+  frame.text().words().list().join(" ")
+}
+
+test "a story is still within living memory if a teller outlives the target" {
+  var people = village()
+  people[4] = samples.life(1780, [(2, 1790, 1801)])
+  people[2].died = 1810
+  expect told(attempt_among(people, [0, 2, 4])).contains("within living memory for 103 years.")
+}
