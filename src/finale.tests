@@ -35,3 +35,21 @@ test "a story is still within living memory if a teller outlives the target" {
   people[2].died = 1810
   expect told(attempt_among(people, [0, 2, 4])).contains("within living memory for 103 years.")
 }
+
+// Counts the years after 1707 in which someone who was alive knew the story.
+fn years_remembered(people: [Life], chain: [Link]) -> Int {
+  List
+    .filled_by(100, index => 1708 + index)
+    .count(year => chain.any(link => link.scene.year <= year <= people[link.person].died))
+}
+
+test "any journey ends with the years in which someone in its chain knew the story" (seed: u32) {
+  for attempt in samples.hamlet_attempts(seed) {
+    if not attempt.is_solved() { continue }
+    for tells_shortest in [false, true] {
+      chain = if tells_shortest { attempt.challenge.shortest } else { attempt.chain }
+      years = years_remembered(attempt.people(), chain)
+      expect told(attempt, tells_shortest).contains("within living memory for {years} years.")
+    }
+  }
+}
