@@ -82,7 +82,7 @@ fn draw_chain(
 fn tell(challenge: Challenge, title: Str, chain: [Link]) {
   ui.label(title, style: ink.strong)
   for chapter in journey.chapters(challenge, chain) { show_chapter(chapter) }
-  prose(journey.ending(challenge), ink.strong)
+  prose(journey.ending(challenge, chain), ink.strong)
 }
 
 fn show_chapter(chapter: Chapter) {

@@ -110,10 +110,16 @@ fn with_article(noun: Str) -> Text {
   if "aeiou".has(noun[0]) { "an {noun}" } else { "a {noun}" }
 }
 
-pub fn ending(challenge: Challenge) -> Text {
-  target = challenge.people.value[challenge.target]
-  years = target.died - challenge.story.event.year
-  "{target.given_name} died in {target.died}. The story had stayed within living memory for {years} years."
+// A story is remembered until the last person in its chain dies, who may not be the target.
+pub fn ending(challenge: Challenge, chain: [Link]) -> Text {
+  people = challenge.people.value
+  target = people[challenge.target]
+  last = chain.map(link => people[link.person]).max_by(life => life.died)
+    else panic("a solution isn't empty")
+  var deaths = "{target.given_name} died in {target.died}"
+  if last.died > target.died { deaths.add(", and {last.given_name} in {last.died}") }
+  years = last.died - challenge.story.event.year
+  "{deaths}. The story had stayed within living memory for {years} years."
 }
 
 pub fn comparison(challenge: Challenge, chain: [Link]) -> Text {

@@ -9,7 +9,7 @@ test "a journey gives each telling's year, place and ages" {
   expect told[1].text.starts_with("The next year, Ann told Ann Born1701")
   expect told[2].text
     == "After 43 years, Ann told Ann Born1730, a lodger in the house. Ann was 50, and Ann was 21."
-  expect ending(attempt.challenge)
+  expect ending(attempt.challenge, attempt.chain)
     == "Ann died in 1850. The story had stayed within living memory for 143 years."
 }
 
