@@ -53,3 +53,12 @@ test "a couple aren't called married before they are" {
     == "future wife"
   expect kinship(people, 0, Link { person: 1, scene: Scene { place: 0, year: 1760 } }) == "wife"
 }
+
+test "a teller and a listener with one given name can be told apart" {
+  var people = village()
+  people[0].given_name = "Ada"
+  attempt = attempt_among(people, [0, 1, 2, 4])
+  told = chapters(attempt.challenge, attempt.chain)
+  expect told[2].text.ends_with("Ann Born1701 was 50, and Ann Born1730 was 21.")
+  expect told[1].text.ends_with("Ada was 18, and Ann Born1701 was 7.")
+}
