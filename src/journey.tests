@@ -62,3 +62,24 @@ test "a teller and a listener with one given name can be told apart" {
   expect told[2].text.ends_with("Ann Born1701 was 50, and Ann Born1730 was 21.")
   expect told[1].text.ends_with("Ada was 18, and Ann Born1701 was 7.")
 }
+
+test "in any journey, a given name stands alone only if it means one person" (
+  seed: u32,
+  picks: [u8; 6],
+) {
+  names = ["Ada", "Ivy", "Joan"]
+  var people = samples.hamlet(seed)
+  for person, pick in picks { people[person].given_name = names[pick % 3] }
+  for attempt in samples.hamlet_attempts(seed) {
+    if not attempt.is_solved() { continue }
+    renamed = Challenge.of(Frozen.of(people), attempt.challenge.story) else panic("it was solved")
+    text = chapters(renamed, attempt.chain).map(chapter => copy chapter.text).join(" ")
+      + ending(renamed, attempt.chain)
+    for name in names {
+      bearers = attempt.chain.count(link => people[link.person].given_name == name)
+
+      // Anyone else is named in full once, when they come in.
+      expect text.count("{name} Born") == if bearers > 1 { text.count(name) } else { bearers }
+    }
+  }
+}
