@@ -33,7 +33,9 @@ test "a story is still within living memory if a teller outlives the target" {
   var people = village()
   people[4] = samples.life(1780, [(2, 1790, 1801)])
   people[2].died = 1810
-  expect told(attempt_among(people, [0, 2, 4])).contains("within living memory for 103 years.")
+  text = told(attempt_among(people, [0, 2, 4]))
+  expect text.contains("Ann Born1780 died in 1801, and Ann Born1730 in 1810.")
+  expect text.contains("within living memory for 103 years.")
 }
 
 // Counts the years after 1707 in which someone who was alive knew the story.

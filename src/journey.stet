@@ -17,7 +17,7 @@ pub fn chapters(challenge: Challenge, chain: [Link]) -> List<Chapter> {
       text: if index == 0 {
         witnessing(people[link.person], link.scene)
       } else {
-        passing(people, chain[index - 1], link)
+        passing(people, chain, chain[index - 1], link)
       },
       quote: version(challenge, index, chain.size),
     }
@@ -39,7 +39,13 @@ fn witnessing(life: Life, event: Scene) -> Text {
   "{life.name()}, {with_article(job)} aged {event.year - life.born}, saw it happen."
 }
 
-fn passing(people: [Life], from: Link, to: Link) -> Text {
+// A given name is enough, unless someone else in the chain has it too.
+fn short_name(people: [Life], chain: [Link], life: Life) -> Text {
+  bearers = chain.count(link => people[link.person].given_name == life.given_name)
+  if bearers > 1 { life.name() } else { life.given_name }
+}
+
+fn passing(people: [Life], chain: [Link], from: Link, to: Link) -> Text {
   (teller, listener, year) = (people[from.person], people[to.person], to.scene.year)
   wait = year - from.scene.year
   opening = if wait == 1 { "The next year" } else { "After {wait} years" }
@@ -49,13 +55,13 @@ fn passing(people: [Life], from: Link, to: Link) -> Text {
     acquaintance(teller, listener, to.scene)
   }
 
-  var text = "{opening}, {teller.given_name} told {listener.name()}, {who}. "
+  teller_name = short_name(people, chain, teller)
+  listener_name = short_name(people, chain, listener)
+  var text = "{opening}, {teller_name} told {listener.name()}, {who}. "
   text.add(
-    "{teller.given_name} was {year - teller.born}, and {listener.given_name} was {year - listener.born}."
+    "{teller_name} was {year - teller.born}, and {listener_name} was {year - listener.born}."
   )
-  if teller.died == year {
-    text.add(" It was the last year of {teller.given_name}'s life.")
-  }
+  if teller.died == year { text.add(" It was the last year of {teller_name}'s life.") }
 
   text
 }
@@ -116,8 +122,11 @@ pub fn ending(challenge: Challenge, chain: [Link]) -> Text {
   target = people[challenge.target]
   last = chain.map(link => people[link.person]).max_by(life => life.died)
     else panic("a solution isn't empty")
-  var deaths = "{target.given_name} died in {target.died}"
-  if last.died > target.died { deaths.add(", and {last.given_name} in {last.died}") }
+  var deaths = "{short_name(people, chain, target)} died in {target.died}"
+  if last.died > target.died {
+    deaths.add(", and {short_name(people, chain, last)} in {last.died}")
+  }
+
   years = last.died - challenge.story.event.year
   "{deaths}. The story had stayed within living memory for {years} years."
 }

@@ -1,16 +1,18 @@
 import ./samples { attempt_among, story, village }
 
 test "a journey gives each telling's year, place and ages" {
-  attempt = attempt_among(village(), [0, 1, 2, 4])
+  var people = village()
+  for person, name in ["Ann", "Ada", "Ivy", "Amy", "Joan"] { people[person].given_name = name }
+  attempt = attempt_among(people, [0, 1, 2, 4])
   told = chapters(attempt.challenge, attempt.chain)
   expect told.map(chapter => chapter.heading)
     == ["1707, Quay School", "1708, Quay School", "1751, The Ferry", "1790, The Boatyard"]
   expect told[0].text == "Ann Born1690, a teacher aged 17, saw it happen."
-  expect told[1].text.starts_with("The next year, Ann told Ann Born1701")
+  expect told[1].text.starts_with("The next year, Ann told Ada Born1701")
   expect told[2].text
-    == "After 43 years, Ann told Ann Born1730, a lodger in the house. Ann was 50, and Ann was 21."
+    == "After 43 years, Ada told Ivy Born1730, a lodger in the house. Ada was 50, and Ivy was 21."
   expect ending(attempt.challenge, attempt.chain)
-    == "Ann died in 1850. The story had stayed within living memory for 143 years."
+    == "Joan died in 1850. The story had stayed within living memory for 143 years."
 }
 
 test "only a shortest chain keeps the story from turning into a legend" {
