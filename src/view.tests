@@ -116,6 +116,12 @@ test "zooming in shows the stays of several people" {
   }
 }
 
+test "zoomed in, those who died before the event aren't drawn as knowing the story" {
+  var player = Player.new()
+  expect player.press("?").contains("■■ knew the story")
+  expect not player.press("?+" + home).contains("■")
+}
+
 test "zoomed in, PgDn goes to the first memorial that wasn't shown in full" {
   var player = Player.new()
   screen = player.press("\t+")
