@@ -72,6 +72,20 @@ test "zoomed out, each life and the target stand under their own years" {
   expect years_of(screen, 1, "■") == years(1707, 1760) and years_of(screen, 5, "★") == [1850]
 }
 
+test "at every zoom, ■ is drawn for just the years in which someone in the chain knew the story" {
+  (zoom, width) = each((scroll.Zoom.centuries, 496), (:lifetimes, 200), (:memorials, 200))
+  for attempt in samples.continuations(village_after([])) {
+    screen = drawn(attempt, [0, 1, 2, 3, 4], zoom, width, rows: 21)
+    lit = years(1, 20).map(row => years_of(screen, row, "■")).filter(run => not run.is_empty())
+
+    // Zoomed out, ★ takes the target's last year.
+    expect lit == attempt.chain.sorted_by(link => link.person).map(link => {
+      has_star = zoom is :centuries and link.person == attempt.challenge.target
+      years(link.scene.year, attempt.life(link.person).died - if has_star { 1 } else { 0 })
+    })
+  }
+}
+
 test "a telling in the teller's last year is still under their bar, at any width" {
   attempt = village_after([0])
   for width in 1..300 {

@@ -49,7 +49,8 @@ pub fn hamlet_attempts(seed: u32) -> List<Attempt> {
   continuations(Attempt.new(challenge))
 }
 
-fn continuations(attempt: Attempt) -> List<Attempt> {
+// The attempt, and every chain that can be marked from it.
+pub fn continuations(attempt: Attempt) -> List<Attempt> {
   var found: List<Attempt> = [attempt]
   for person in 0..attempt.people().size {
     var next = copy attempt
