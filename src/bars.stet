@@ -99,7 +99,7 @@ fn draw_memorials(edit frame: Frame, attempt: Attempt, scroll: Scroll) {
       row += 1
       number: Int? = if person == scroll.selected() { index + 1 } else { none }
       frame.put_row(1, row, memorial.stay_runs(attempt, person, number, stay))
-      timeline.draw_span(edit frame, row, stay.from, stay.to, "■", ink.of_role(stay.role))
+      timeline.draw_stay(edit frame, row, stay)
     }
 
     row += 2

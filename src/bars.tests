@@ -54,8 +54,8 @@ test "each bar and ◆ stands under its own years" {
 
 test "zoomed in, each stay stands under its own years" {
   screen = drawn(village_after([]), [1], :memorials, width: 120, rows: 4)
-  expect years_of(screen, 2, "■") == years(1701, 1720)
-  expect years_of(screen, 3, "■") == years(1721, 1770)
+  expect years_of(screen, 2, "━") == years(1701, 1720)
+  expect years_of(screen, 3, "━") == years(1721, 1770)
 }
 
 test "zoomed in, stays have the same marks as on a memorial" {

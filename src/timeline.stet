@@ -1,7 +1,7 @@
 // Lays years out along the columns of a frame, and draws lifetimes there as bars.
 import extra/tui { Frame, Style }
 import ./ink
-import ./lives { Life, Year }
+import ./lives { Life, Stay, Year }
 
 // The years from `start` up to `end` fill `width` columns, of which the first is `left`.
 pub data Timeline { start: Int, end: Int, left: Int, width: Size } where start < end
@@ -55,9 +55,11 @@ pub fn Timeline.draw_span(
 // School and work are drawn over the homes, which last for the whole of a life in the town.
 pub fn Timeline.draw_life(self, edit frame: Frame, row: Int, life: Life) {
   @draw_span(edit frame, row, life.born, life.died, "╌", ink.faint)
-  for stay in life.stays.sorted_by(stay => not stay.is_home()) {
-    @draw_span(edit frame, row, stay.from, stay.to, "━", ink.of_role(stay.role))
-  }
+  for stay in life.stays.sorted_by(stay => not stay.is_home()) { @draw_stay(edit frame, row, stay) }
+}
+
+pub fn Timeline.draw_stay(self, edit frame: Frame, row: Int, stay: Stay) {
+  @draw_span(edit frame, row, stay.from, stay.to, "━", ink.of_role(stay.role))
 }
 
 // Marks the years in which someone knew the story.
