@@ -18,6 +18,13 @@ test "q quits, and the terminal is put back" {
   expect Stdout.out.contains("The Great Flood")
 }
 
+test "a key that comes right after Esc isn't lost" {
+  run_as_written()
+  Stdin.after(1s, "\x1bq")
+  Stdin.after(3s, "\x03")  // This ends the test if the q was lost.
+  expect main() == 0
+}
+
 test "Ctrl-C isn't a success" {
   run_as_written()
   Stdin.after(1s, "\x03")
