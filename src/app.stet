@@ -130,6 +130,9 @@ pub fn App.take_back(edit self) {
 pub fn App.ask_for_hint(edit self) {
   claim @attempts == old @attempts
 
+  // The hint that's shown is the one that was proved true.
+  claim if @attempt().hint() is some(proved_hint) { @notice == :hint(proved_hint) }
+
   // Enter then marks the person that the hint names.
   claim if @attempt().hint() is some(:next(person, _)) { @scroll.selected() == person }
 
