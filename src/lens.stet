@@ -42,6 +42,22 @@ pub fn Lens.rows(self, attempt: Attempt) -> List<Person> {
     }
   }
 
+  // The list of listeners has nobody else but the teller.
+  claim if self is :listeners {
+    every person in result {
+      attempt.chain.last()?.person == person
+        or any scene: Scene { attempt.could_join(person, scene) }
+    }
+  }
+
+  // The list of possible tellers has the target, and exactly those who have the clue.
+  claim if self is :met_target {
+    every person in 0..attempt.people().size {
+      result.has(person)
+        == (person == attempt.challenge.target or advice.met_target(attempt, person))
+    }
+  }
+
   var found = List<Person>()
   for person in 0..attempt.people().size {
     if @shows(attempt, person) { found.push(person) }

@@ -187,6 +187,12 @@ test "Tab narrows the scroll to the witnesses, and then to those who met the tar
     == player.app.people().filter(life => telling.is_witness(life, event))
 
   expect player.press("\t").contains("and possible tellers")
+  target = copy player.app.people()[player.app.attempt().challenge.target]
+  expect player.app.scroll.rows.map(person => player.app.people()[person])
+    == player.app.people().filter(life => life.stays.any(stay => target.stays.any(other => {
+      stay.overlaps(other) and min(stay.to, other.to) >= max(life.born + 8, target.born + 7)
+    })))
+
   expect player.press("\t").contains("Everyone") and player.app.scroll.rows.size > 3000
 }
 
