@@ -4,6 +4,9 @@
 - **Can a story be passed on in the year it was learned?** Here it can't. Memorials give only years, so only a later year is sure to be "after the teller learned it".
 - **How old is "old enough to remember"?** Here it's seven, counted as the year less the year of birth. It holds for witnesses too.
 - **What makes a chain shortest?** Here it's the fewest people, counting the witness and the last listener. Years don't count.
+- **Should q ask first, or should chains be saved?** Here it quits at once, and every story's chain is lost. It's next to Tab, 1 and 2.
+- **Where do the four centuries end?** Here at the last death in the chain, about 400 to 420 years after the event. The last typesetter may hear the story after as few as about 345.
+- **May close relatives marry?** Here only a shared surname stops a marriage, so now and then someone marries their niece or nephew. Stopping that would change the lives in those cemeteries.
 
 ## Rules that must always hold
 1. A story passes only between two people who were at the same place in the same year.
@@ -22,6 +25,9 @@
 - A cemetery's number is from 0 to 4,294,967,295, and always gives the same lives.
 - People keep their surnames when they marry. Those who were born elsewhere have no stays until they arrive at 19.
 - A story arrives with some truth in it by any shortest chain, and as a legend by a longer one.
+- A story stays within living memory until the last person in its chain dies, who may not be the target.
+- A journey names someone in full throughout if anyone else in it has their given name.
+- Alt and a key counts as Esc and then that key.
 - Hints are free. One selects the best next person, or says to step back, and never marks anyone.
 - A hint says to step back whenever its best way on would repeat someone, even if another way on exists.
 - The ☆ beside a name doesn't depend on your chain, so that person may not be able to learn the story in time. The ● and ☆ beside a stay count any year together, at any age.

@@ -45,7 +45,7 @@ These hold for any cemetery. The rule that they're judged by is written out in s
 
 **Your chain**
 - It always begins with a witness who was at least seven. Each later person shared a place with the one before, in a year after that one learned the story, and was at least seven then. Nobody is in it twice, and it stops at the target.
-- If the story could pass to someone who isn't yet in your unfinished chain, they're listed as a possible listener, marking them succeeds, and they learn it in the earliest year possible.
+- If the story could pass to someone who isn't yet in your unfinished chain, they're listed as a possible listener, marking them succeeds, and they learn it in the earliest year possible. That list has nobody else but the teller.
 - Marking adds just the selected person, and taking back removes just the last. Neither changes the challenge, or another story's chain.
 
 **The challenges**
@@ -59,7 +59,7 @@ These hold for any cemetery. The rule that they're judged by is written out in s
 - At a dead end, nothing that you could add would reach the target. When a hint says that someone earlier is better placed, a chain from the same witness beats every way of going on.
 - While you can still equal the shortest chain, a hint keeps you on one. It never changes a chain.
 - The reason why a teller can't tell someone is true, and so is the year that it says they last met.
-- The ☆ clue is given to exactly those who, aged eight or more, shared a place with the target when the target was at least seven. Whoever tells the target in a solution has it.
+- The ☆ clue is given to exactly those who, aged eight or more, shared a place with the target when the target was at least seven. Whoever tells the target in a solution has it. The list of possible tellers has just those people and the target.
 - A stay counts as shared with the teller (●) or the target (☆) exactly when that other person was at its place in one of its years.
 
 **The lives**
@@ -79,6 +79,6 @@ That nobody has a stay before their birth or after their death is checked whenev
 - **Start-up,** in about ten cemeteries. In a few of them, that each target worked at a trade that closed and was born after the event, that the last story crosses four centuries, and that a number keeps giving the same lives.
 - **That a town is plausible,** in 200 drawn towns: one home at a time, married parents, nobody at a place that's shut, and few namesakes.
 - **That a memorial is drawn in full** at 80 by 24 and 120 by 24. That's tested for every life in cemetery 1, for the fullest in six others, and for eight stays and the longest name with every place and role.
-- **Where the bars, ◆, ● and ☆ are drawn,** on hand-made lives.
-- **The words** of hints, refusals and the journey, and the reason why someone isn't a witness. The search, the hints and the refusals are also compared with a slow model, src/model.tests, in random cemeteries of six lives.
-- **The keys,** including that every story can be played to its end in four cemeteries, and that the scroll is narrowed again after each mark.
+- **Where the bars, ■, ◆, ● and ☆ are drawn,** on hand-made lives.
+- **The words** of hints, refusals and the journey, and the reason why someone isn't a witness. The search, the hints and the refusals are also compared with a slow model, src/model.tests, in random cemeteries of six lives. A journey's names, and the years that it ends with, are checked in those cemeteries too.
+- **The keys,** including that every story can be played to its end in four cemeteries, that the scroll is narrowed again after each mark, and that PgUp and PgDn skip no bar or memorial.
