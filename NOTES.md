@@ -1,12 +1,7 @@
 # Notes
 
 ## Open questions about the spec
-- **Can a story be passed on in the year it was learned?** Here it can't. Memorials give only years, so only a later year is sure to be "after the teller learned it".
-- **How old is "old enough to remember"?** Here it's seven, counted as the year less the year of birth. It holds for witnesses too.
-- **What makes a chain shortest?** Here it's the fewest people, counting the witness and the last listener. Years don't count.
 - **Should q ask first, or should chains be saved?** Here it quits at once, and every story's chain is lost. It's next to Tab, 1 and 2.
-- **Where do the four centuries end?** Here at the last death in the chain, about 400 to 420 years after the event. The last typesetter may hear the story after as few as about 345.
-- **May close relatives marry?** Here only a shared surname stops a marriage, so now and then someone marries their niece or nephew. Stopping that would change the lives in those cemeteries.
 
 ## Rules that must always hold
 1. A story passes only between two people who were at the same place in the same year.
@@ -17,6 +12,10 @@
 6. The memorials tell the truth: they show every stay that the rules go by, and nobody is anywhere before birth or after death.
 
 ## Other rules
+- A story is passed on only in a later year than it was learned, to someone who is at least seven. An age is the year less the year of birth, and a witness has to be seven too.
+- Shortest means fewest people, counting the witness and the last listener. Years don't count.
+- The four centuries run to the last death in the chain, so the target may hear the story well before they're over.
+- Only a shared surname stops a marriage, so now and then someone marries their niece or nephew. It matters more that a cemetery's number keeps its lives.
 - A stay includes its first and last years. A witness is anyone old enough who had a stay at the event's place that year, and any of them may begin a chain.
 - Nobody can be in a chain twice, and people are taken back only from its end.
 - A chain is finished as soon as the target is marked.
