@@ -308,6 +308,36 @@ test "the help covers the game until it's closed" {
   expect player.press("\r").contains("0 marked")
 }
 
+const quit_question = "Quit and lose your chains? y quits, any other key goes back."
+
+fn Player.marked(self) -> List<Text> {
+  @app.attempt().chain.map(link => @app.people()[link.person].name())
+}
+
+test "q quits at once if everyone has been taken back" {
+  var player = Player.new()
+  _ = player.press("\ruq")
+  expect player.session.has_quit()
+}
+
+test "with someone marked, q asks first, and any answer but y only takes the question away" {
+  var player = Player.new()
+  expect player.press("h\rhq").contains(quit_question)
+  expect not player.press("\r").contains(quit_question)
+  expect player.marked() == ["Matthew Dunwood"] and player.selected().name() == "Nora Kestwell"
+  expect not player.press("qq").contains(quit_question) and not player.session.has_quit()
+  _ = player.press("qy")
+  expect player.session.has_quit()
+}
+
+test "q asks about another story's finished chain, and Esc then leaves the help open" {
+  var player = Player.new()
+  expect player.press("h\rh\rh\r\r\r").contains("The Elephant at the Inn must reach")
+  expect player.marked().is_empty() and player.press("?q").contains(quit_question)
+  screen = player.press("\x1b")
+  expect screen.contains("Reading the scroll") and not screen.contains(quit_question)
+}
+
 test "no keys break the game, or let a chain skip the rules" {
   set_time_limit(120s)
   var player = Player.new(each((80, 24), (130, 40), (30, 9))), rng = random.new(1)
