@@ -9,6 +9,7 @@ import ./telling { Link }
 
 const up = "\x1b[A"
 const down = "\x1b[B"
+const left = "\x1b[D"
 const right = "\x1b[C"
 const home = "\x1b[H"
 const end = "\x1b[F"
@@ -336,6 +337,67 @@ test "q asks about another story's finished chain, and Esc then leaves the help 
   expect player.marked().is_empty() and player.press("?q").contains(quit_question)
   screen = player.press("\x1b")
   expect screen.contains("Reading the scroll") and not screen.contains(quit_question)
+}
+
+// What a terminal sends for each key but Ctrl-C, which main.tests covers.
+fn every_key() -> List<Text> {
+  List.filled_by(128, byte => "{Char(u8(byte))}").filter(key => key != "\x03")
+    + [up, down, left, right, home, end, page_up, page_down, "\x1b[Z", "\x1b[3~", "\x1bOP", "é"]
+}
+
+// Keys that mark someone in the open story, and lead to each kind of screen.
+const ways_to_each_screen = [
+  "\r",
+  "\r+" + down,
+  "\r-",
+  "h\rh",   // a hint
+  "\rt\r",  // a refusal
+  "\rm" + down,
+  "\rm" + down + "\r",  // another story, where nobody is marked
+  "\r?" + end,
+  "h\rh\rh\r" + down + down,  // partway through a journey
+  "h\rh\rh\rs" + end,
+]
+
+test "no single key ends a game in which someone is marked, on any screen" {
+  var start = Player.new()
+  _ = start.press(each(ways_to_each_screen))
+  for key in every_key() {
+    var player = copy start
+    _ = player.press(key)
+    expect not player.session.has_quit()
+  }
+}
+
+test "q asks first exactly when some story has someone marked" {
+  var start = Player.new()
+  _ = start.press("m")
+  for story in 0..start.app.attempts.size {
+    for (keys, is_marked) in [("", false), ("\r", true), ("\ru", false)] {
+      var player = copy start
+      screen = player.press("{down.repeat(story)}\r{keys}m{home}q")
+      expect screen.contains(quit_question) == is_marked
+      expect player.session.has_quit() == not is_marked
+    }
+  }
+}
+
+test "on any screen, y or Y answers q by quitting, and any other key by changing nothing" {
+  set_time_limit(120s)
+  var start = Player.new((80, 20))
+  before = start.press(each(ways_to_each_screen))
+  for key in every_key() {
+    var player = copy start
+
+    // The question hides nothing but the last row, which lists the keys.
+    asking = player.press("q")
+    expect asking.lines()[..19] == before.lines()[..19]
+    expect asking.lines()[19].trim() == quit_question
+
+    after = player.press(key)
+    expect player.session.has_quit() == (key == "y" or key == "Y")
+    if not player.session.has_quit() { expect after == before and player.app == start.app }
+  }
 }
 
 test "no keys break the game, or let a chain skip the rules" {
