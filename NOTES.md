@@ -1,8 +1,5 @@
 # Notes
 
-## Open questions about the spec
-- **Should q ask first, or should chains be saved?** Here it quits at once, and every story's chain is lost. It's next to Tab, 1 and 2.
-
 ## Rules that must always hold
 1. A story passes only between two people who were at the same place in the same year.
 2. Nobody tells a story before learning it, and nobody learns one while too young to remember.
@@ -10,6 +7,7 @@
 4. Every challenge that I'm offered can be solved.
 5. No chain is shorter than the one that the game calls shortest.
 6. The memorials tell the truth: they show every stay that the rules go by, and nobody is anywhere before birth or after death.
+7. No single key but Ctrl-C ends a game in which I've marked someone. Declining to quit changes neither a chain nor my place in the game.
 
 ## Other rules
 - A story is passed on only in a later year than it was learned, to someone who is at least seven. An age is the year less the year of birth, and a witness has to be seven too.
@@ -31,3 +29,4 @@
 - A hint says to step back whenever its best way on would repeat someone, even if another way on exists.
 - The ☆ beside a name doesn't depend on your chain, so that person may not be able to learn the story in time. The ● and ☆ beside a stay count any year together, at any age.
 - Each story keeps its chain while another is played, but nothing is saved after quitting.
+- The question about quitting takes the place of the last row's list of keys. Declining puts the screen back as it was, with any hint or refusal. Even Ctrl-Z only takes the question away.

@@ -39,6 +39,8 @@ It's laid out for 80 columns by 24 rows or more. From 120 columns, memorials als
 | c, t | go to the end of your chain, or to the target |
 | h, m, ?, q | hint, menu of stories, help, quit |
 
+Nothing is saved. So if any story has anyone marked, q asks first: y or Y quits, and any other key only takes the question away. Ctrl-C always ends the game at once, with status 130.
+
 ## What's proved
 
 These hold for any cemetery. The rule that they're judged by is written out in src/telling.stet and src/chains.stet.

@@ -7,7 +7,7 @@ import ./lives { Life, Person }
 import ./scroll { Scroll }
 import ./telling { Link }
 
-// A reply to the last key, which is shown until the next one.
+// A reply to the last key, which is shown until the screen gets another.
 pub type Notice = refused | hint(Hint)
 
 pub type App {
@@ -17,6 +17,7 @@ pub type App {
   pub story: Size = 0,
   pub is_choosing: Bool = true,
   pub is_reading_help: Bool = false,
+  pub is_asking_to_quit: Bool = false,
   pub scroll: Scroll,
   pub readonly lens: Lens = :everyone,
   pub notice: Notice? = none,
@@ -33,6 +34,11 @@ pub fn App.new(cemetery: Cemetery) -> App {
     attempts: cemetery.challenges.map(challenge => Attempt.new(challenge)),
     scroll: Scroll.new(cemetery.people.value),
   }
+}
+
+// Nothing differs from `before`, except whether the question about quitting is shown.
+pub spec fn App.has_same_game(self, before: App) -> Bool {
+  identical(self, App { ..before, is_asking_to_quit: @is_asking_to_quit })
 }
 
 // Goes to the current story, where its chain was left.

@@ -31,6 +31,19 @@ test "Ctrl-C isn't a success" {
   expect main() == 130
 }
 
+test "with someone marked, q and y end the game well, and Ctrl-C ends it at once" {
+  run_as_written()
+  (typed, status) = each(
+    ("h\rhqy", 0),
+    ("h\rhqY", 0),
+    ("h\rh\x03", 130),
+    ("h\rhqqy\x03", 130),
+    ("h\rh\rh\r\r\r?q\x1bq\x03", 130),
+  )
+  Stdin.after(1s, "\r{typed}")
+  expect main() == status and Terminal.mode is :normal
+}
+
 test "the terminal is put back after SIGTERM" {
   run_as_written()  // If the signal were lost, the program would rightly keep running.
   Signals.after(1s, :term)

@@ -7,17 +7,21 @@ import ./bars
 import ./finale
 import ./help
 import ./ink
+import ./keys
 import ./memorial
 import ./menu
 
 // A screen this wide has room for the memorial beside the scroll.
 const wide_columns = 120
 
+const quit_question = "Quit and lose your chains? y quits, any other key goes back."
+
 // This runs again after every key, so it changes the state only inside a handler.
 pub fn show(edit app: App) {
-  ui.intercept_keys(_ => {
-    app.notice = none
-    false
+  ui.intercept_keys(event => {
+    outcome = keys.intercept(edit app, event)
+    if outcome is :quits { ui.quit() }
+    outcome is not :passed_on
   })
 
   if app.is_reading_help {
@@ -32,25 +36,33 @@ pub fn show(edit app: App) {
 
   if ui.is_pressed(:char('?')) { app.is_reading_help = not app.is_reading_help }
   if ui.is_pressed(:char('m')) { (app.is_choosing, app.is_reading_help) = (true, false) }
-  if ui.is_pressed(:char('q')) { ui.quit() }
+}
+
+// The last row of every screen says which keys work.
+fn key_line(app: App, usual_keys: Str) {
+  if app.is_asking_to_quit {
+    ui.label(" {quit_question}", style: ink.selected)
+  } else {
+    ui.label(" {usual_keys}", style: ink.faint)
+  }
 }
 
 fn help_screen(edit app: App) {
   help.show()
-  ui.label(" Esc back  q quit", style: ink.faint)
+  key_line(app, "Esc back  q quit")
   if ui.is_pressed(:escape) or ui.is_pressed(:enter) { app.is_reading_help = false }
 }
 
 fn menu_screen(edit app: App) {
   menu.show(edit app)
-  ui.label(" ↑↓ choose  Enter play  ? help  q quit", style: ink.faint)
+  key_line(app, "↑↓ choose  Enter play  ? help  q quit")
   if ui.is_pressed(:enter) { app.open_story() }
 }
 
 fn journey_screen(edit app: App) {
   finale.show(app.attempt(), app.tells_shortest)
   other = if app.tells_shortest { "your journey" } else { "the shortest journey" }
-  ui.label(" ↑↓ read  s {other}  u undo  Enter next story  q quit", style: ink.faint)
+  key_line(app, "↑↓ read  s {other}  u undo  Enter next story  q quit")
   if ui.is_pressed(:enter) { app.finish_story() }
   if ui.is_pressed(:char('s')) { app.tells_shortest = not app.tells_shortest }
   if is_undo_pressed() { app.take_back() }
@@ -74,10 +86,7 @@ fn scroll_screen(edit app: App) {
   })
 
   status_line(app)
-  ui.label(
-    " ↑↓ move  +- zoom  Tab narrow  Enter mark  u undo  h hint  m menu  ? help",
-    style: ink.faint,
-  )
+  key_line(app, "↑↓ move  +- zoom  Tab narrow  Enter mark  u undo  h hint  m menu  ? help")
   if ui.is_pressed(:enter) { app.mark() }
   if is_undo_pressed() { app.take_back() }
   if ui.is_pressed(:tab) { app.look_through(app.lens.next()) }

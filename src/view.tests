@@ -309,7 +309,7 @@ test "the help covers the game until it's closed" {
   expect player.press("\r").contains("0 marked")
 }
 
-const quit_question = "Quit and lose your chains? y quits, any other key goes back."
+const question = "Quit and lose your chains? y quits, any other key goes back."
 
 fn Player.marked(self) -> List<Text> {
   @app.attempt().chain.map(link => @app.people()[link.person].name())
@@ -323,10 +323,10 @@ test "q quits at once if everyone has been taken back" {
 
 test "with someone marked, q asks first, and any answer but y only takes the question away" {
   var player = Player.new()
-  expect player.press("h\rhq").contains(quit_question)
-  expect not player.press("\r").contains(quit_question)
+  expect player.press("h\rhq").contains(question)
+  expect not player.press("\r").contains(question)
   expect player.marked() == ["Matthew Dunwood"] and player.selected().name() == "Nora Kestwell"
-  expect not player.press("qq").contains(quit_question) and not player.session.has_quit()
+  expect not player.press("qq").contains(question) and not player.session.has_quit()
   _ = player.press("qy")
   expect player.session.has_quit()
 }
@@ -334,9 +334,9 @@ test "with someone marked, q asks first, and any answer but y only takes the que
 test "q asks about another story's finished chain, and Esc then leaves the help open" {
   var player = Player.new()
   expect player.press("h\rh\rh\r\r\r").contains("The Elephant at the Inn must reach")
-  expect player.marked().is_empty() and player.press("?q").contains(quit_question)
+  expect player.marked().is_empty() and player.press("?q").contains(question)
   screen = player.press("\x1b")
-  expect screen.contains("Reading the scroll") and not screen.contains(quit_question)
+  expect screen.contains("Reading the scroll") and not screen.contains(question)
 }
 
 // What a terminal sends for each key but Ctrl-C, which main.tests covers.
@@ -376,7 +376,7 @@ test "q asks first exactly when some story has someone marked" {
     for (keys, is_marked) in [("", false), ("\r", true), ("\ru", false)] {
       var player = copy start
       screen = player.press("{down.repeat(story)}\r{keys}m{home}q")
-      expect screen.contains(quit_question) == is_marked
+      expect screen.contains(question) == is_marked
       expect player.session.has_quit() == not is_marked
     }
   }
@@ -392,7 +392,7 @@ test "on any screen, y or Y answers q by quitting, and any other key by changing
     // The question hides nothing but the last row, which lists the keys.
     asking = player.press("q")
     expect asking.lines()[..19] == before.lines()[..19]
-    expect asking.lines()[19].trim() == quit_question
+    expect asking.lines()[19].trim() == question
 
     after = player.press(key)
     expect player.session.has_quit() == (key == "y" or key == "Y")

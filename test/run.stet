@@ -37,6 +37,8 @@ fn main() {
 
   wait_for(terminal, edit screen, "No chain is shorter")
   terminal.add("q".bytes)
+  wait_for(terminal, edit screen, "Quit and lose your chains?")
+  terminal.add("y".bytes)
 
   // Read to the end, since it can't end while the terminal's buffer is full.
   while tasks.limit_waits(10s, () => terminal.next()) is not none {}
