@@ -303,6 +303,34 @@ test "a hint says when the chain has strayed" {
   expect player.press("\rh").contains("or step back with u to do better")
 }
 
+// Marks people by the names and years on their memorials.
+fn Player.mark_named(edit self, names: [Str]) {
+  for name in names {
+    person = @app.people().find_where(life => "{life.name()} {life.born}–{life.died}" == name)
+    @app.scroll.select(person else panic("they're buried here"))
+    expect not @press("\r").contains("✗")
+  }
+}
+
+test "a hint shows the way on, even if going back through the chain would be shorter" {
+  var player = Player.new()
+  player.mark_named(["Matthew Dunwood 1843–1918", "Sarah Hartwell 1797–1856"])
+  screen = player.press("h")
+  name = player.selected().given_name
+  expect screen.contains("Try {name} to finish in 6, or step back with u to do better.")
+  expect player.press("\rh\rh\rh\r").contains("Your chain has 6 people")
+}
+
+test "it's a dead end if the only listeners are already in the chain" {
+  var player = Player.new()
+  player.mark_named([
+    "Thomas Langwell 1841–1897",
+    "Reuben Goldwell 1796–1882",
+    "Sophia Crowford 1790–1871",
+  ])
+  expect player.press("h").contains("This is a dead end. Press u to take the last person back.")
+}
+
 test "the help covers the game until it's closed" {
   var player = Player.new()
   expect player.press("?").contains("Reading the scroll")
