@@ -54,9 +54,10 @@ pub spec fn Attempt.could_join(self, person: Person, scene: Scene) -> Bool {
     }
 }
 
-// `solution` solves the challenge, and begins with the player's chain.
+// `solution` solves the challenge, begins with the player's chain, and has nobody twice.
 pub spec fn Attempt.could_become(self, solution: [Link]) -> Bool {
   @challenge.is_solved_by(solution)
+    and has_no_repeats(solution)
     and @chain.size <= solution.size
     and solution[..@chain.size] == @chain
 }
@@ -111,7 +112,6 @@ pub fn Attempt.take_back(edit self) -> Person? {
 pub spec fn Attempt.could_finish(self, person: Person, total: Int) -> Bool {
   any solution: List<Link> {
     @could_become(solution)
-      and has_no_repeats(solution)
       and @chain.size < solution.size == total
       and solution[@chain.size].person == person
   }
@@ -136,6 +136,9 @@ pub fn Attempt.hint(self) -> Hint? {
     some(:detour) => @has_detour()
     some(:next(person, total)) => @could_finish(person, total)
   }
+
+  // It's a dead end exactly when nothing that the player could mark would reach the target.
+  claim (result == :dead_end) == every solution: List<Link> { not @could_become(solution) }
 
   // Nobody could finish from here with fewer people than a hint says.
   claim if result is some(:next(_, total)) {

@@ -70,7 +70,10 @@ fn fewest_keeping(attempt: Attempt, kept: Size) -> Int? {
 fn check_hint(attempt: Attempt) {
   size = attempt.chain.size
   fewest = fewest_keeping(attempt, size)
-  match attempt.hint() {
+  hint = attempt.hint()
+  expect (hint == :dead_end) == (fewest is none)
+  expect (hint is some(:next(_, _))) == (fewest is some(best) and best > size)
+  match hint {
     none => expect fewest == size
     some(:dead_end) => expect fewest is none
     some(:detour) =>
