@@ -8,6 +8,7 @@
 5. No chain is shorter than the one that the game calls shortest.
 6. The memorials tell the truth: they show every stay that the rules go by, and nobody is anywhere before birth or after death.
 7. No single key but Ctrl-C ends a game in which I've marked someone. Declining to quit changes neither a chain nor my place in the game.
+8. A hint says "dead end" exactly when nothing that I could mark would reach the target. Otherwise I can finish in the number that it gives, and in no fewer without stepping back.
 
 ## Other rules
 - A story is passed on only in a later year than it was learned, to someone who is at least seven. An age is the year less the year of birth, and a witness has to be seven too.
@@ -25,8 +26,7 @@
 - A story stays within living memory until the last person in its chain dies, who may not be the target.
 - A journey names someone in full throughout if anyone else in it has their given name.
 - Alt and a key counts as Esc and then that key.
-- Hints are free. One selects the best next person, or says to step back, and never marks anyone.
-- A hint says to step back whenever its best way on would repeat someone, even if another way on exists.
+- Hints are free. One selects the next person on a best way on that has nobody twice, and never marks anyone. Any of several equally good people will do. At a dead end, it selects the end of the chain.
 - The ☆ beside a name doesn't depend on your chain, so that person may not be able to learn the story in time. The ● and ☆ beside a stay count any year together, at any age.
 - Each story keeps its chain while another is played, but nothing is saved after quitting.
 - The question about quitting takes the place of the last row's list of keys. Declining puts the screen back as it was, with any hint or refusal. Even Ctrl-Z only takes the question away.

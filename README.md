@@ -58,7 +58,7 @@ These hold for any cemetery. The rule that they're judged by is written out in s
 
 **Hints and reasons**
 - When a hint names someone, it selects them. You can mark them and finish in the number that it gives, and can't finish in fewer without stepping back.
-- At a dead end, nothing that you could add would reach the target. When a hint says that someone earlier is better placed, a chain from the same witness beats every way of going on.
+- A hint says "dead end" exactly when nothing that you could mark would reach the target. Otherwise it names someone.
 - While you can still equal the shortest chain, a hint keeps you on one. It never changes a chain.
 - The reason why a teller can't tell someone is true, and so is the year that it says they last met.
 - The ☆ clue is given to exactly those who, aged eight or more, shared a place with the target when the target was at least seven. Whoever tells the target in a solution has it. The list of possible tellers has just those people and the target.

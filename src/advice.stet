@@ -85,7 +85,6 @@ pub fn met_target(attempt: Attempt, person: Person) -> Bool {
 pub fn hint_text(attempt: Attempt, hint: Hint) -> Text {
   match hint {
     :dead_end => "This is a dead end. Press u to take the last person back."
-    :detour => "Someone earlier in your chain is better placed. Press u to step back."
     :next(person, total) if total == attempt.challenge.shortest.size =>
       "Try {attempt.life(person).given_name}, who is on a shortest chain."
     :next(person, total) => "Try {attempt.life(person).given_name} to finish in {total}, or step back with u to do better."

@@ -104,5 +104,5 @@ test hint_after {
   [0]       => "Try Ann, who is on a shortest chain."
   [0, 1]    => "Try Ann to finish in 4, or step back with u to do better."
   [0, 3]    => "This is a dead end. Press u to take the last person back."
-  [0, 2, 1] => "Someone earlier in your chain is better placed. Press u to step back."
+  [0, 2, 1] => "This is a dead end. Press u to take the last person back."
 }

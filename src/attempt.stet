@@ -1,6 +1,6 @@
 // The chain that a player is marking.
 import ./chains { ends_with, grows_from, has_no_repeats, is_from_witness }
-import ./challenge { Challenge, shortest_has_no_repeats }
+import ./challenge { Challenge }
 import ./lives { Life, Person }
 import ./search
 import ./telling { Link, Scene, could_learn, could_tell }
@@ -19,7 +19,6 @@ pub type Attempt { pub readonly challenge: Challenge, pub readonly chain: List<L
 pub type Hint =
   | next(Person, total: Int)  // The best chain from here goes through them, and has `total` people.
   | dead_end
-  | detour  // The best way on goes back through someone who is in the chain.
 
 pub fn Attempt.new(challenge: Challenge) -> Attempt { Attempt { challenge } }
 
@@ -117,23 +116,11 @@ pub spec fn Attempt.could_finish(self, person: Person, total: Int) -> Bool {
   }
 }
 
-// Taking back some of the chain, but not all of it, does better than any way of going on.
-pub spec fn Attempt.has_detour(self) -> Bool {
-  any better: List<Link> {
-    @challenge.is_solved_by(better)
-      and better.first() == @chain.first()
-      and every other: List<Link> {
-        if @could_become(other) { better.size < other.size }
-      }
-  }
-}
-
 // Returns none once the challenge is solved.
 pub fn Attempt.hint(self) -> Hint? {
   claim match result {
     none => ends_with(@chain, @challenge.target)
     some(:dead_end) => every solution: List<Link> { not @could_become(solution) }
-    some(:detour) => @has_detour()
     some(:next(person, total)) => @could_finish(person, total)
   }
 
@@ -156,16 +143,10 @@ pub fn Attempt.hint(self) -> Hint? {
 
   if @is_solved() { return none }
   best = @best_finish() else return :dead_end
-  if has_repeat(best) {
-    proof repeat_is_detour(self, best)
-    return :detour
-  }
-
   :next(best[@chain.size].person, best.size)
 }
 
-// Returns a shortest solution that begins with the player's chain. It may go back through someone
-// who is already there.
+// Returns a shortest solution that begins with the player's chain, and has nobody twice.
 fn Attempt.best_finish(self) -> List<Link>? {
   claim if result is some(best) { @could_become(best) }
   claim every other: List<Link> {
@@ -173,25 +154,14 @@ fn Attempt.best_finish(self) -> List<Link>? {
   }
 
   teller = @chain.last() else return @challenge.shortest
+  marked = @chain.map(link => link.person)
   prove every other: List<Link> {
     if @could_become(other) {
-      grows_from(@challenge.people.value, [teller], other[@chain.size - 1..])
+      grows_from(@challenge.people.value, [teller], marked, other[@chain.size - 1..])
         and ends_with(other[@chain.size - 1..], @challenge.target)
     }
   }
 
-  rest = try search.shortest(@challenge.people.value, [teller], @challenge.target)
+  rest = try search.shortest(@challenge.people.value, [teller], @challenge.target, barred: marked)
   @chain + rest[1..]
-}
-
-fn has_repeat(chain: [Link]) -> Bool {
-  claim result == not has_no_repeats(chain)
-
-  for later in 0..chain.size {
-    for earlier in 0..later {
-      if chain[earlier].person == chain[later].person { return true }
-    }
-  }
-
-  false
 }

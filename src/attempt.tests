@@ -47,7 +47,7 @@ test "a hint never names someone who is already in the chain" {
   ]
   var attempt =
     Attempt.new(Challenge.of(Frozen.of(people), story(2)) else panic("it has a solution"))
-  expect attempt.mark(0) and attempt.mark(1) and attempt.hint() == :detour
+  expect attempt.mark(0) and attempt.mark(1) and attempt.hint() == :dead_end
 }
 
 // The size of the model's best solution that keeps the first `kept` people of the chain.
@@ -76,8 +76,6 @@ fn check_hint(attempt: Attempt) {
   match hint {
     none => expect fewest == size
     some(:dead_end) => expect fewest is none
-    some(:detour) =>
-      expect fewest_keeping(attempt, 1) is some(better) and better < (fewest else Int.max_value())
     some(:next(person, total)) => {
       var next = copy attempt
       expect fewest == total and next.mark(person) and fewest_keeping(next, size + 1) == total
@@ -97,7 +95,28 @@ test "every hint is true, for every chain that can be marked in some hamlets" {
 
   // The hamlets have to give plenty of each kind.
   expect hints.count(hint => hint == :dead_end) >= 20
-  expect hints.count(hint => hint == :detour) >= 20
+  expect hints.count(hint => hint is some(:next(_, _))) >= 20
+}
+
+fn would_gain_by_repeating(attempt: Attempt) -> Bool {
+  (people, target) = (attempt.people(), attempt.challenge.target)
+  teller = attempt.chain.last() else return false
+  rest = model.fewest_people(people, [teller.person], teller.scene.year, target) else return false
+  fewest_keeping(attempt, attempt.chain.size) != attempt.chain.size - 1 + rest
+}
+
+test "so it is for chains that would do better by repeating someone" {
+  set_time_limit(120s)
+  var hints = List<Hint?>()
+  for seed in 0..200 {
+    challenge = Challenge.of(Frozen.of(samples.hermits(u32(seed))), story(2)) else continue
+    for attempt in samples.continuations(Attempt.new(challenge)).filter(would_gain_by_repeating) {
+      check_hint(attempt)
+      hints.push(attempt.hint())
+    }
+  }
+
+  expect hints.count(hint => hint == :dead_end) >= 20
   expect hints.count(hint => hint is some(:next(_, _))) >= 20
 }
 
@@ -112,7 +131,7 @@ test "hints lead to the end from any chain, in as many people as they promise" (
   for _ in 0..12 {
     check_hint(attempt)
     match attempt.hint() else break {
-      :dead_end | :detour => expect attempt.take_back() is not none and promised is none
+      :dead_end => expect attempt.take_back() is not none and promised is none
       :next(person, total) => {
         expect attempt.mark(person) and (promised else total) == total
         promised = total

@@ -1,5 +1,5 @@
 // What it means for a chain to be true to the rules. Claims elsewhere are written in these terms.
-import ./lives { Life }
+import ./lives { Life, Person }
 import ./telling { Link, Scene, could_learn, could_tell }
 
 // Each person in the chain could have heard the story from the one before.
@@ -14,9 +14,12 @@ pub spec fn is_unbroken(people: [Life], chain: [Link]) -> Bool {
   }
 }
 
-// An unbroken chain that begins with one of `starts`.
-pub spec fn grows_from(people: [Life], starts: [Link], chain: [Link]) -> Bool {
-  chain.size > 0 and starts.has(chain[0]) and is_unbroken(people, chain)
+// An unbroken chain that begins with one of `starts`, and has no listener who is `barred`.
+pub spec fn grows_from(people: [Life], starts: [Link], barred: [Person], chain: [Link]) -> Bool {
+  chain.size > 0
+    and starts.has(chain[0])
+    and is_unbroken(people, chain)
+    and every i in 1..chain.size { not barred.has(chain[i].person) }
 }
 
 pub spec fn ends_with(chain: [Link], person: Int) -> Bool {

@@ -14,6 +14,9 @@ pub type Challenge {
   // Every challenge has a solution.
   claim is_from_witness(@people.value, @story.event, @shortest) and ends_with(@shortest, @target)
 
+  // A player can't mark anyone twice, and never needs to.
+  claim has_no_repeats(@shortest)
+
   // No solution has fewer people.
   claim every other: List<Link> {
     if is_from_witness(@people.value, @story.event, other) and ends_with(other, @target) {
@@ -39,20 +42,6 @@ pub spec fn Challenge.is_solved_by(self, chain: [Link]) -> Bool {
   is_from_witness(@people.value, @story.event, chain) and ends_with(chain, @target)
 }
 
-// A player can't mark anyone twice, and never needs to.
-pub proof fn shortest_has_no_repeats(challenge: Challenge) {
-  claim has_no_repeats(challenge.shortest)
-
-  chain = challenge.shortest
-  prove every second in 0..chain.size {
-    every first in 0..second { chain[first].person != chain[second].person }
-  } by {
-    if chain[first].person == chain[second].person {
-      chains.repeat_has_shortcut(challenge.people.value, chain, first, second)
-    }
-  }
-}
-
 // Returns none if the story's trade had no single last hand, or if the story can't reach them.
 pub fn Challenge.of(people: Frozen<List<Life>>, story: Story) -> Challenge? {
   claim if result is some(challenge) {
@@ -65,7 +54,9 @@ pub fn Challenge.of(people: Frozen<List<Life>>, story: Story) -> Challenge? {
 
   // The search began from every witness, so it has missed no solution.
   prove every other: List<Link> {
-    if is_from_witness(people.value, story.event, other) { grows_from(people.value, starts, other) }
+    if is_from_witness(people.value, story.event, other) {
+      grows_from(people.value, starts, [], other)
+    }
   }
 
   Challenge { people, story, target, shortest }

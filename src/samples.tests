@@ -30,6 +30,22 @@ pub fn hamlet(seed: u32) -> List<Life> {
   })
 }
 
+// Seven people who meet only in pairs, a year at a time, so that the best way on from a chain
+// would often go back through it. Person 0 is the witness, and person 6 is the last at place 2.
+pub fn hermits(seed: u32) -> List<Life> {
+  var rng = random.new(seed), stays = List.filled(7, List<(Place, Year, Year)>())
+  stays[0].push((0, 1707, 1707))
+  for year in 1708..1732 {
+    for _ in 0..2 { stays[rng.below(6)].push((1, year, year)) }
+  }
+
+  // Only the witness and one other ever meet the target.
+  stays[0].push((2, 1740, 1740))
+  stays[5].push((2, 1741, 1741))
+  stays[6].push((2, 1740, 1750))
+  stays.map(own => life(1700, own))
+}
+
 // A story that was seen at place 0 in 1707, and has to reach the last person at `last_of`.
 pub fn story(last_of: Place) -> Story {
   Story { ..stories.all[0], event: Scene { place: 0, year: 1707 }, last_of }

@@ -3,7 +3,7 @@
 // A plain breadth-first search would be wrong. Someone who's reached late by a short chain may be
 // reached sooner by a longer one, and then has more listeners. So each round keeps, for every
 // person, the chain that reaches them soonest among those that are no longer than that round.
-import ./chains { ends_with, grows_from }
+import ./chains { ends_with, grows_from, has_no_repeats, repeat_has_shortcut }
 import ./lives { Life, Person, Year }
 import ./telling { Link, Scene, could_learn, was_at }
 
@@ -88,20 +88,28 @@ fn first_hearing(listener: Life, tellers: Tellers) -> Scene? {
 
 // Returns each person's soonest chain when one more telling is allowed. `starts` and `size` are
 // only for the proof.
-fn spread(people: [Life], chains: [List<Link>], starts: [Link], size: Int) -> List<List<Link>> {
-  proved require are_real(people, starts, chains, size)
-  claim are_real(people, starts, result, size + 1)
-  claim is_spread(people, chains, result)
+fn spread(
+  people: [Life],
+  chains: [List<Link>],
+  starts: [Link],
+  barred: [Person],
+  size: Int,
+) -> List<List<Link>> {
+  proved require are_real(people, starts, barred, chains, size)
+  claim are_real(people, starts, barred, result, size + 1)
+  claim is_spread(people, barred, chains, result)
 
   tellers = find_tellers(people, chains)
   var next = List<List<Link>>()
   for person, life in people {
     invariant next.size == person
-    invariant every p in 0..person { is_real(people, starts, next[p], p, size + 1) }
-    invariant every p in 0..person { has_heard(people, chains, p, next[p]) }
+    invariant every p in 0..person { is_real(people, starts, barred, next[p], p, size + 1) }
+    invariant every p in 0..person { has_heard(people, barred, chains, p, next[p]) }
 
     var chain = chains[person]
-    if first_hearing(life, tellers) is some(scene) and is_sooner(scene, chain) {
+    if not barred.has(person)
+        and first_hearing(life, tellers) is some(scene)
+        and is_sooner(scene, chain) {
       teller = tellers.at(scene) else panic("a story is only heard where it's told")
       chain = chains[teller] + [Link { person, scene }]
     }
@@ -120,7 +128,7 @@ fn is_sooner(scene: Scene, chain: [Link]) -> Bool {
 // Returns each person's soonest chain before any telling.
 fn first_round(people: [Life], starts: [Link]) -> List<List<Link>> {
   require starts.all(start => start.person < people.size)
-  claim are_real(people, starts, result, 1)
+  claim are_real(people, starts, [], result, 1)
   claim every start in starts { knows_by(result[start.person], start.scene.year) }
 
   var chains = List.filled(people.size, List<Link>())
@@ -132,14 +140,20 @@ fn first_round(people: [Life], starts: [Link]) -> List<List<Link>> {
 }
 
 // Returns a chain with the fewest people from any of `starts` to `target`, if there's any chain.
-pub fn shortest(people: [Life], starts: [Link], target: Person) -> List<Link>? {
+// Chains with a listener who is `barred` don't count.
+pub fn shortest(
+  people: [Life],
+  starts: [Link],
+  target: Person,
+  barred: [Person] = [],
+) -> List<Link>? {
   require target < people.size and starts.all(start => start.person < people.size)
   claim if result is some(found) {
-    grows_from(people, starts, found) and ends_with(found, target)
+    grows_from(people, starts, barred, found) and ends_with(found, target) and has_no_repeats(found)
   }
 
   claim every other: List<Link> {
-    if grows_from(people, starts, other) and ends_with(other, target) {
+    if grows_from(people, starts, barred, other) and ends_with(other, target) {
       result is some(found) and found.size <= other.size
     }
   }
@@ -147,23 +161,25 @@ pub fn shortest(people: [Life], starts: [Link], target: Person) -> List<Link>? {
   var chains = first_round(people, starts), size = 1
   while chains[target].is_empty() {
     // Each person's chain keeps the rules, and has at most `size` people.
-    invariant size >= 1 and are_real(people, starts, chains, size)
+    invariant size >= 1 and are_real(people, starts, barred, chains, size)
 
     // No other chain of that size reaches anyone sooner.
-    invariant covers(people, starts, chains, size)
+    invariant covers(people, starts, barred, chains, size)
 
     // No smaller chain reaches the target, or an earlier round would have stopped.
     invariant every other: List<Link> {
-      if grows_from(people, starts, other) and ends_with(other, target) { other.size >= size }
+      if grows_from(people, starts, barred, other) and ends_with(other, target) {
+        other.size >= size
+      }
     }
 
-    next = spread(people, chains, starts, size)
-    proof covers_one_more(people, starts, chains, next, size)
+    next = spread(people, chains, starts, barred, size)
+    proof covers_one_more(people, starts, barred, chains, next, size)
     if next == chains {
       prove every other: List<Link> {
-        if grows_from(people, starts, other) { is_matched(chains, other) }
+        if grows_from(people, starts, barred, other) { is_matched(chains, other) }
       } by {
-        covers_all(people, starts, chains, other)
+        covers_all(people, starts, barred, chains, other)
       }
 
       return none
@@ -173,5 +189,6 @@ pub fn shortest(people: [Life], starts: [Link], target: Person) -> List<Link>? {
     size += 1
   }
 
+  proof shortest_has_no_repeats(people, starts, barred, chains[target], target)
   chains[target]
 }

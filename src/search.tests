@@ -35,3 +35,12 @@ test "it agrees with trying every chain" (seed: u32) {
     expect shortest(people, [start], target)?.size == fewest_people(people, [0], 1707, target)
   }
 }
+
+test "so it does when some people may not be told" (seed: u32, picks: List<u8>) {
+  people = samples.hamlet(seed)
+  barred: List<Person> = picks.first_items(3).map(pick => Int(pick) % 6)
+  for target in 0..people.size {
+    expect shortest(people, [start], target, barred).map(chain => barred.size + chain.size)
+      == fewest_people(people, barred + [0], 1707, target)
+  }
+}
