@@ -303,11 +303,15 @@ test "a hint says when the chain has strayed" {
   expect player.press("\rh").contains("or step back with u to do better")
 }
 
-// Marks people by the names and years on their memorials.
+// Selects someone by the name and years on their memorial.
+fn Player.select_named(edit self, name: Str) {
+  person = @app.people().find_where(life => "{life.name()} {life.born}–{life.died}" == name)
+  @app.scroll.select(person else panic("they're buried here"))
+}
+
 fn Player.mark_named(edit self, names: [Str]) {
   for name in names {
-    person = @app.people().find_where(life => "{life.name()} {life.born}–{life.died}" == name)
-    @app.scroll.select(person else panic("they're buried here"))
+    @select_named(name)
     expect not @press("\r").contains("✗")
   }
 }
@@ -426,6 +430,42 @@ test "on any screen, y or Y answers q by quitting, and any other key by changing
     expect player.session.has_quit() == (key == "y" or key == "Y")
     if not player.session.has_quit() { expect after == before and player.app == start.app }
   }
+}
+
+const request = "Enlarge the window to at least 80 by 20."
+
+// Returns the text on the screen at the new size.
+fn Player.resize(edit self, size: (Int, Int)) -> Text {
+  @session.resize(size)
+  @press("")
+}
+
+fn unwrapped(screen: Str) -> Text { screen.words().list().join(" ") }
+
+test "a small window asks for a larger one, and the game waits where it was" {
+  var player = Player.new()
+  before = player.press("h\r")
+  expect unwrapped(player.resize(each((79, 24), (80, 19), (120, 19), (60, 24), (80, 10))))
+    == request
+  expect unwrapped(player.press("u{down}m")) == request
+  expect player.resize((80, 24)) == before
+}
+
+test "in a small window, all of the request and the question can be read, and y quits" {
+  var player = Player.new()
+  _ = player.press("h\r")
+  expect unwrapped(player.resize((30, 10))) == request
+  expect unwrapped(player.press("q")) == question
+  _ = player.press("y")
+  expect player.session.has_quit()
+}
+
+test "the smallest windows show eight stays in full, at every zoom" {
+  var player = Player.new(each((80, 20), (120, 20)))
+  player.select_named("George Bramley 1829–1898")
+  expect player.selected().stays.size == 8
+  player.session.send_keys(each("-", "", "+"))
+  player.check_memorial(player.app.scroll.selected())
 }
 
 test "no keys break the game, or let a chain skip the rules" {
