@@ -4,9 +4,9 @@ import ./samples { attempt_among, village }
 
 type Layout = below | beside
 
-// A screen of 24 rows leaves 19 for the scroll and the memorial.
+// The smallest window, of 20 rows, leaves 15 for the scroll and the memorial.
 fn shown(attempt: Attempt, person: Person, layout: Layout) -> Text {
-  var session = ui.Session.new((80, 19))
+  var session = ui.Session.new((80, 15))
   session
     .render((edit provider) => with ui.View = edit provider {
       match layout {

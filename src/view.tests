@@ -64,7 +64,7 @@ fn Player.check_memorial(edit self, person: Person) {
 
 test "every memorial shows all of its stays in full" {
   set_time_limit(120s)
-  var player = Player.new(each((80, 24), (120, 24)))
+  var player = Player.new(each((80, 20), (120, 20), (80, 24), (120, 24)))
   _ = player.press(home)
   for person in 0..player.app.people().size {
     player.check_memorial(person)
@@ -79,7 +79,7 @@ test "so do the first, the last and the fullest in other cemeteries, at each zoo
   for person, life in people {
     if 0 < person < people.size - 1 and life.stays.size < 7 { continue }
     player.app.scroll.select(person)
-    for size in [(80, 24), (119, 24), (120, 24), (200, 50)] {
+    for size in [(80, 20), (120, 20), (80, 24), (119, 24), (120, 24), (200, 50)] {
       player.session.resize(size)
       for zoom in ["--", "+", "+"] {
         player.session.send_keys(zoom)
@@ -468,9 +468,87 @@ test "the smallest windows show eight stays in full, at every zoom" {
   player.check_memorial(player.app.scroll.selected())
 }
 
+// A window that's too small even for the message shows how it begins, and then an ellipsis.
+fn check_message(screen: Str, message: Str, size: (Int, Int)) {
+  (columns, rows) = size
+  shown = screen.words().list().join("").trim_suffix("…")
+  expect message.replace(" ", "").starts_with(shown)
+  if columns >= message.size and rows >= 1 or columns >= 8 and rows >= 10 {
+    expect unwrapped(screen) == message
+  }
+}
+
+test "a window of any size either shows a bar and every stay in full, or asks to be enlarged" {
+  set_time_limit(120s)
+  var player = Player.new()
+  _ = player.press("\r\x1b")
+  player.select_named("George Bramley 1829–1898")
+  person = player.app.scroll.selected()
+  (zoom, bar) = each(("-", "▓"), ("", "━"), ("+", "━"))
+  (key, message) = each(("", request), ("q", question))
+  _ = player.press(zoom + key)
+  for columns in 0..=125 {
+    for rows in 0..=36 {
+      screen = player.resize((columns, rows))
+      if columns >= 80 and rows >= 20 {
+        expect screen.contains(bar) and not screen.contains(request)
+        player.check_memorial(person)
+      } else {
+        check_message(screen, message, (columns, rows))
+      }
+    }
+  }
+}
+
+test "every screen gives way in a small window, and no key but q does anything there" {
+  set_time_limit(120s)
+  var start = Player.new((80, 20))
+  before = start.press(each(ways_to_each_screen))
+  for size in [(79, 200), (400, 19), (30, 10), (1, 1), (0, 0)] {
+    var small = copy start
+    check_message(small.resize(size), request, size)
+    for key in every_key() {
+      var player = copy small
+      if key != "q" { check_message(player.press(key), request, size) }
+      check_message(player.press("q"), question, size)
+      answered = player.press(key)
+      expect player.session.has_quit() == (key == "y" or key == "Y")
+      if player.session.has_quit() { continue }
+      check_message(answered, request, size)
+      expect player.resize((80, 20)) == before and player.app == start.app
+    }
+  }
+}
+
+test "every screen comes back as it was, through whichever small sizes the window is dragged" {
+  set_time_limit(120s)
+  size = each((80, 20), (80, 21), (80, 22), (130, 24))
+  var player = Player.new(size)
+  before = player.press(each(ways_to_each_screen))
+  for columns in [0, 1, 2, 3, 4, 5, 6, 7, 8, 30, 79, 80, 200] {
+    for rows in [0, 1, 2, 3, 10, 19, 20, 200] {
+      if columns < 80 or rows < 20 { _ = player.resize((columns, rows)) }
+    }
+  }
+
+  expect player.resize(size) == before
+}
+
+test "a key that comes with a resize goes by the new size" {
+  var player = Player.new((80, 20))
+  _ = player.press(each(ways_to_each_screen))
+  var undisturbed = copy player
+  for key in [up, down, "u", "\r"] {
+    player.session.resize((79, 20))
+    _ = player.press(key)
+    player.session.resize((80, 20))
+    expect player.press(key) == undisturbed.press(key)
+  }
+}
+
 test "no keys break the game, or let a chain skip the rules" {
   set_time_limit(120s)
-  var player = Player.new(each((80, 24), (130, 40), (30, 9))), rng = random.new(1)
+  var player = Player.new(each((80, 20), (80, 24), (130, 40), (30, 9))), rng = random.new(1)
   for _ in 0..1500 {
     events = player.session.active_events().filter(event => event != :key(:char('q'), :plain))
     player.session.send_event(events[rng.below(events.size)])
