@@ -7,8 +7,9 @@
 4. Every challenge that I'm offered can be solved.
 5. No chain is shorter than the one that the game calls shortest.
 6. The memorials tell the truth: they show every stay that the rules go by, and nobody is anywhere before birth or after death.
-7. No single key but Ctrl-C ends a game in which I've marked someone. Declining to quit changes neither a chain nor my place in the game.
+7. No single key but Ctrl-C ends a game in which I've marked someone. Neither declining to quit nor resizing the window changes a chain or my place in the game.
 8. A hint says "dead end" exactly when nothing that I could mark would reach the target. Otherwise I can finish in the number that it gives, and in no fewer without stepping back.
+9. At any size at which the game is shown, the selected person's memorial has every stay in full.
 
 ## Other rules
 - A story is passed on only in a later year than it was learned, to someone who is at least seven. An age is the year less the year of birth, and a witness has to be seven too.
@@ -30,3 +31,5 @@
 - The ☆ beside a name doesn't depend on your chain, so that person may not be able to learn the story in time. The ● and ☆ beside a stay count any year together, at any age.
 - Each story keeps its chain while another is played, but nothing is saved after quitting.
 - The question about quitting takes the place of the last row's list of keys. Declining puts the screen back as it was, with any hint or refusal. Even Ctrl-Z only takes the question away.
+- In a window that's too small, the question takes the place of the request to enlarge it, and even Ctrl-Z does nothing. Either message is cut short if there's no room for all of it.
+- A window that's made taller may scroll the help or a journey back to fill itself. What was in view stays in view.

@@ -26,7 +26,7 @@ A teller and a listener have to share a home, a school or a trade in the same ye
     tmp/main        # cemetery number 1
     tmp/main 42     # the same stories, among different lives
 
-It's laid out for 80 columns by 24 rows or more. From 120 columns, memorials also have families and epitaphs.
+It needs a window of at least 80 columns by 20 rows. A smaller one only asks to be enlarged, and takes no keys but those for quitting, while the game waits where it was. From 120 columns, memorials also have families and epitaphs.
 
 | Key | What it does |
 |-|-|

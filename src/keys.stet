@@ -7,8 +7,8 @@ pub type Outcome = quits | taken | passed_on
 // The terminal library ends the game when this is passed on to it.
 const ctrl_c = Event.key(:char('c'), :ctrl)
 
-// This sees every key before the screen does.
-pub fn intercept(edit app: App, event: Event) -> Outcome {
+// This sees every key before the screen does. `has_room` is false if the window is too small.
+pub fn intercept(edit app: App, event: Event, has_room: Bool) -> Outcome {
   spec before = old app
   spec is_q = event is :key(:char('q'), :plain)
   spec is_yes = event is :key(:char('y' | 'Y'), :plain)
@@ -18,8 +18,9 @@ pub fn intercept(edit app: App, event: Event) -> Outcome {
   claim (result is :quits) == if before.is_asking_to_quit { is_yes } else { is_q and is_unmarked }
   claim app.is_asking_to_quit == (is_q and not is_unmarked and not before.is_asking_to_quit)
 
-  // Asking and answering change nothing else, and nothing gets in the way of Ctrl-C.
-  claim (result is :passed_on) == (event == ctrl_c or not (is_q or before.is_asking_to_quit))
+  // Asking, answering and keys in a small window change nothing else. Nothing holds up Ctrl-C.
+  claim (result is :passed_on)
+    == (event == ctrl_c or (has_room and not is_q and not before.is_asking_to_quit))
   claim if result is :taken { app.has_same_game(before) }
 
   was_asking = replace(edit app.is_asking_to_quit, false)
@@ -34,6 +35,7 @@ pub fn intercept(edit app: App, event: Event) -> Outcome {
     return :taken
   }
 
+  if not has_room { return :taken }
   app.notice = none
   :passed_on
 }

@@ -44,6 +44,23 @@ test "with someone marked, q and y end the game well, and Ctrl-C ends it at once
   expect main() == status and Terminal.mode is :normal
 }
 
+test "the keys for quitting work in a window that has become too small" {
+  run_as_written()
+  (typed, status) = each(("qy", 0), ("\x03", 130), ("q\x03", 130), ("uqny\x03", 130))
+  Stdin.after(1s, "\rh\r")
+  Terminal.after(2s, 30, 10)
+  Signals.after(2s, :winch)
+  Stdin.after(3s, typed)
+  expect main() == status and Stdout.out.contains("Enlarge")
+}
+
+test "in a window that starts too small, keys that were typed ahead mark nobody" {
+  run_as_written()
+  Terminal.rows = 19
+  Stdin.input = "\r\rq\x03".bytes
+  expect main() == 0
+}
+
 test "the terminal is put back after SIGTERM" {
   run_as_written()  // If the signal were lost, the program would rightly keep running.
   Signals.after(1s, :term)

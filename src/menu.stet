@@ -6,8 +6,15 @@ import ./attempt { Attempt }
 import ./ink
 import ./telling
 
+// With fewer rows, the margins above and below give way, so that the stories never have to scroll.
+const rows_with_margins = 21
+
 pub fn show(edit app: App) {
-  ui.column(width: :at_most(80), height: :fill, gap: 1, padding: (2, 1), () => {
+  ui.with_size((_, rows) => page(edit app, margin: if rows >= rows_with_margins { 1 } else { 0 }))
+}
+
+fn page(edit app: App, margin: Size) {
+  ui.column(width: :at_most(80), height: :fill, gap: 1, padding: (2, margin), () => {
     ui.column(() => {
       ui.label("W I T H I N   L I V I N G   M E M O R Y", style: ink.story)
       ui.label(

@@ -11,19 +11,40 @@ import ./keys
 import ./memorial
 import ./menu
 
+// The smallest window that has room for any memorial in full.
+const min_columns = 80
+const min_rows = 20
+
 // A screen this wide has room for the memorial beside the scroll.
 const wide_columns = 120
 
 const quit_question = "Quit and lose your chains? y quits, any other key goes back."
+const size_request = "Enlarge the window to at least {min_columns} by {min_rows}."
 
 // This runs again after every key, so it changes the state only inside a handler.
 pub fn show(edit app: App) {
-  ui.intercept_keys(event => {
-    outcome = keys.intercept(edit app, event)
-    if outcome is :quits { ui.quit() }
-    outcome is not :passed_on
-  })
+  ui.with_size((columns, rows) => {
+    has_room = columns >= min_columns and rows >= min_rows
+    ui.intercept_keys(event => {
+      outcome = keys.intercept(edit app, event, has_room)
+      if outcome is :quits { ui.quit() }
+      outcome is not :passed_on
+    })
 
+    if has_room { current_screen(edit app) } else { covered_screen(edit app) }
+  })
+}
+
+// The screen is still laid out behind the message, or the help and the journey would forget how far
+// they had been read. It's kept short, since a tall window would scroll them back.
+fn covered_screen(edit app: App) {
+  ui.column(width: :fixed(min_columns), height: :fixed(min_rows), () => current_screen(edit app))
+  ui.overlay(:top_left, width: :fill, height: :fill, () => {
+    ui.text(if app.is_asking_to_quit { quit_question } else { size_request })
+  })
+}
+
+fn current_screen(edit app: App) {
   if app.is_reading_help {
     help_screen(edit app)
   } else if app.is_choosing {

@@ -5,6 +5,7 @@ import ./inscription
 import ./lives { Life, Person }
 import ./places
 import ./search
+import ./stories
 import ./telling { Link }
 
 const up = "\x1b[A"
@@ -532,6 +533,13 @@ test "every screen comes back as it was, through whichever small sizes the windo
   }
 
   expect player.resize(size) == before
+}
+
+test "the menu has room for every story, however short the window" {
+  var player = Player.new((80, each(20..=24)))
+  screen = player.press("m")
+  for story in stories.all { expect screen.contains(story.title) }
+  expect unwrapped(screen).contains("by word of mouth?")
 }
 
 test "a key that comes with a resize goes by the new size" {

@@ -36,6 +36,11 @@ fn main() {
   }
 
   wait_for(terminal, edit screen, "No chain is shorter")
+  _ = Exec.resize(terminal, 19, 80)
+  wait_for(terminal, edit screen, "Enlarge the window to at least 80 by 20.")
+  _ = Exec.resize(terminal, 24, 80)
+  wait_for(terminal, edit screen, "No chain is shorter")
+
   terminal.add("q".bytes)
   wait_for(terminal, edit screen, "Quit and lose your chains?")
   terminal.add("y".bytes)
