@@ -118,11 +118,8 @@ pub spec fn Attempt.could_finish(self, person: Person, total: Int) -> Bool {
 
 // Returns none once the challenge is solved.
 pub fn Attempt.hint(self) -> Hint? {
-  claim match result {
-    none => ends_with(@chain, @challenge.target)
-    some(:dead_end) => every solution: List<Link> { not @could_become(solution) }
-    some(:next(person, total)) => @could_finish(person, total)
-  }
+  claim if result is none { ends_with(@chain, @challenge.target) }
+  claim if result is some(:next(person, total)) { @could_finish(person, total) }
 
   // It's a dead end exactly when nothing that the player could mark would reach the target.
   claim (result == :dead_end) == every solution: List<Link> { not @could_become(solution) }

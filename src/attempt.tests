@@ -50,12 +50,11 @@ test "a hint never names someone who is already in the chain" {
   expect attempt.mark(0) and attempt.mark(1) and attempt.hint() == :dead_end
 }
 
-// The size of the model's best solution that keeps the first `kept` people of the chain.
-fn fewest_keeping(attempt: Attempt, kept: Size) -> Int? {
+// The size of the model's best solution that begins with the chain.
+fn fewest_from(attempt: Attempt) -> Int? {
   (people, target) = (attempt.people(), attempt.challenge.target)
-  if kept > 0 {
-    learned = attempt.chain[kept - 1].scene.year
-    return model.fewest_people(people, marked(attempt)[..kept], learned, target)
+  if attempt.chain.last() is some(teller) {
+    return model.fewest_people(people, marked(attempt), teller.scene.year, target)
   }
 
   var sizes = List<Int>()
@@ -69,7 +68,7 @@ fn fewest_keeping(attempt: Attempt, kept: Size) -> Int? {
 
 fn check_hint(attempt: Attempt) {
   size = attempt.chain.size
-  fewest = fewest_keeping(attempt, size)
+  fewest = fewest_from(attempt)
   hint = attempt.hint()
   expect (hint == :dead_end) == (fewest is none)
   expect (hint is some(:next(_, _))) == (fewest is some(best) and best > size)
@@ -78,7 +77,7 @@ fn check_hint(attempt: Attempt) {
     some(:dead_end) => expect fewest is none
     some(:next(person, total)) => {
       var next = copy attempt
-      expect fewest == total and next.mark(person) and fewest_keeping(next, size + 1) == total
+      expect fewest == total and next.mark(person) and fewest_from(next) == total
     }
   }
 }
@@ -102,7 +101,7 @@ fn would_gain_by_repeating(attempt: Attempt) -> Bool {
   (people, target) = (attempt.people(), attempt.challenge.target)
   teller = attempt.chain.last() else return false
   rest = model.fewest_people(people, [teller.person], teller.scene.year, target) else return false
-  fewest_keeping(attempt, attempt.chain.size) != attempt.chain.size - 1 + rest
+  fewest_from(attempt) != attempt.chain.size - 1 + rest
 }
 
 test "so it is for chains that would do better by repeating someone" {
