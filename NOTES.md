@@ -30,6 +30,6 @@
 - Hints are free. One selects the next person on a best way on that has nobody twice, and never marks anyone. Any of several equally good people will do. At a dead end, it selects the end of the chain.
 - The ☆ beside a name doesn't depend on your chain, so that person may not be able to learn the story in time. The ● and ☆ beside a stay count any year together, at any age.
 - Each story keeps its chain while another is played, but nothing is saved after quitting.
-- The question about quitting takes the place of the last row's list of keys. Declining puts the screen back as it was, with any hint or refusal. Even Ctrl-Z only takes the question away.
+- The question about quitting takes the place of the last row's list of keys. Declining puts the screen back as it was, with any hint or refusal. Even Ctrl-Z or a paste only takes the question away. A key that the terminal library can't read, such as the keypad's middle one, leaves it up.
 - In a window that's too small, the question takes the place of the request to enlarge it, and even Ctrl-Z does nothing. Either message is cut short if there's no room for all of it.
 - A window that's made taller may scroll the help or a journey back to fill itself. What was in view stays in view.

@@ -64,13 +64,20 @@ These hold for any cemetery. The rule that they're judged by is written out in s
 - The ☆ clue is given to exactly those who, aged eight or more, shared a place with the target when the target was at least seven. Whoever tells the target in a solution has it. The list of possible tellers has just those people and the target.
 - A stay counts as shared with the teller (●) or the target (☆) exactly when that other person was at its place in one of its years.
 
+**Quitting and small windows**
+
+These are about src/keys.stet, which sees each key before the screen does.
+- With anyone marked in any story, q asks the question, and it quits only if the next key is y or Y. With nobody marked, q quits at once.
+- Asking and declining change nothing else in the game, and the screen doesn't get those keys. The same goes for keys in a window that's too small.
+- Ctrl-C is always let through. That it then ends the game is only tested.
+
 **The lives**
 - They're in order of birth, and nobody reaches a hundred. Nobody has more than four homes and four other stays, and a memorial's list has each stay once.
 - The columns that are worked out for a bar include the column of each of its years.
 
 ### Where the proofs stop
 
-They're about what the game works out, and stop before it's put into words or drawn. They don't cover which key does what. Nor do they say that the game never panics, or that start-up ends: it draws towns until one has all eight stories.
+They're about what the game works out, and stop before it's put into words or drawn. They don't cover what a screen does with a key, or which windows count as too small. Nor do they say that the game never panics, or that start-up ends: it draws towns until one has all eight stories.
 
 ## What's checked as it runs
 
@@ -80,7 +87,9 @@ That nobody has a stay before their birth or after their death is checked whenev
 
 - **Start-up,** in about ten cemeteries. In a few of them, that each target worked at a trade that closed and was born after the event, that the last story crosses four centuries, and that a number keeps giving the same lives.
 - **That a town is plausible,** in 200 drawn towns: one home at a time, married parents, nobody at a place that's shut, and few namesakes.
-- **That a memorial is drawn in full** at 80 by 24 and 120 by 24. That's tested for every life in cemetery 1, for the fullest in six others, and for eight stays and the longest name with every place and role.
+- **That a memorial is drawn in full** at 80 and 120 columns, with 20 rows and with 24. That's tested for every life in cemetery 1, for the fullest in six others, and for eight stays and the longest name with every place and role.
 - **Where the bars, ■, ◆, ● and ☆ are drawn,** on hand-made lives.
-- **The words** of hints, refusals and the journey, and the reason why someone isn't a witness. The search, the hints and the refusals are also compared with a slow model, src/model.tests, in random cemeteries of six lives. A journey's names, and the years that it ends with, are checked in those cemeteries too.
+- **The words** of hints, refusals and the journey, and the reason why someone isn't a witness. The search, the hints and the refusals are also compared with a slow model, src/model.tests, in random cemeteries of six or seven lives. A journey's names, and the years that it ends with, are checked in such cemeteries too.
 - **The keys,** including that every story can be played to its end in four cemeteries, that the scroll is narrowed again after each mark, and that PgUp and PgDn skip no bar or memorial.
+- **Quitting,** with each ASCII key and the keys that move, on every kind of screen: that no single one but Ctrl-C ends a game with someone marked, and that declining puts the screen back. So are the exit statuses.
+- **Resizing:** that every size up to 125 by 36 either shows a bar and eight stays in full or asks to be enlarged, and that every kind of screen comes back from a small window as it was.
