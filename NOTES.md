@@ -1,5 +1,8 @@
 # Notes
 
+## Open questions
+- Should the game start in a folder that exists but can't be written, if that cemetery has never been played there? It can't make the lock that keeps a second game out, so for now it refuses, as if the folder couldn't be made. Where the cemetery has been played before, it starts.
+
 ## Rules that must always hold
 1. A story passes only between two people who were at the same place in the same year.
 2. Nobody tells a story before learning it, and nobody learns one while too young to remember.
@@ -7,9 +10,12 @@
 4. Every challenge that I'm offered can be solved.
 5. No chain is shorter than the one that the game calls shortest.
 6. The memorials tell the truth: they show every stay that the rules go by, and nobody is anywhere before birth or after death.
-7. No single key but Ctrl-C ends a game in which I've marked someone. Neither declining to quit nor resizing the window changes a chain or my place in the game.
+7. No single key but Ctrl-C ends a game with an unsaved chain or best. Neither declining to quit nor resizing the window changes a chain or my place in the game.
 8. A hint says "dead end" exactly when nothing that I could mark would reach the target. Otherwise I can finish in the number that it gives, and in no fewer without stepping back.
 9. At any size at which the game is shown, the selected person's memorial has every stay in full.
+10. With saving on, a change that the game has shown without "Not saved." is there at the next start, however the game ended. Being killed while saving leaves the old save or the new one, whole.
+11. Whatever a save contains, every chain that the game shows keeps the rules of telling. A save that's refused is left as it was.
+12. A best always reaches its target, and nothing that I press makes it worse.
 
 ## Other rules
 - A story is passed on only in a later year than it was learned, to someone who is at least seven. An age is the year less the year of birth, and a witness has to be seven too.
@@ -29,7 +35,13 @@
 - Alt and a key counts as Esc and then that key.
 - Hints are free. One selects the next person on a best way on that has nobody twice, and never marks anyone. Any of several equally good people will do. At a dead end, it selects the end of the chain.
 - The ☆ beside a name doesn't depend on your chain, so that person may not be able to learn the story in time. The ● and ☆ beside a stay count any year together, at any age.
-- Each story keeps its chain while another is played, but nothing is saved after quitting.
+- A story changes when someone is marked or taken back, or when its chain becomes hinted. A refused mark, a second hint and u on an empty chain change nothing, so an empty chain stays hinted after u.
+- An ending draws one chain if mine has the same people as the shortest, in the same order.
+- If a save has a finished chain that beats its best, which only an edited one can, that chain becomes the best.
+- After a failed save, q doesn't ask if I've put every chain and best back as they were last saved, and that save can still be read. A hint that isn't saved makes it ask, even on an empty chain, except with `--no-save`.
+- "Not saved." stays in front of the question about quitting. Where it leaves no room for the whole list of keys, the first of them are left out. It's never shown with `--no-save`.
+- The folder of saves is only made at the start. If it's taken away during play, saving fails until it's back.
+- With no home folder and neither option, the game refuses to start.
 - The question about quitting takes the place of the last row's list of keys. Declining puts the screen back as it was, with any hint or refusal. Even Ctrl-Z or a paste only takes the question away. A key that the terminal library can't read, such as the keypad's middle one, leaves it up.
 - In a window that's too small, the question takes the place of the request to enlarge it, and even Ctrl-Z does nothing. Either message is cut short if there's no room for all of it.
 - A window that's made taller may scroll the help or a journey back to fill itself. What was in view stays in view.
