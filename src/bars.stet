@@ -42,7 +42,8 @@ fn draw_centuries(edit frame: Frame, attempt: Attempt, scroll: Scroll) {
   for index, cohort in scroll.rows.chunks(scroll.lives_per_row(frame.rows - 1)) {
     row = index + 1
     is_selected = cohort.has(scroll.selected())
-    label = " b. {people[cohort[0]].born}–{people[cohort[cohort.size - 1]].born} "
+    (earliest, latest) = (people[cohort[0]].born, people[cohort[cohort.size - 1]].born)
+    label = if earliest == latest { " b. {earliest} " } else { " b. {earliest}–{latest} " }
     frame.put(0, row, label, if is_selected { ink.selected } else { ink.faint })
     for cell in 0..timeline.width {
       (from, to) = timeline.years_in(cell)

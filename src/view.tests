@@ -110,6 +110,15 @@ test "zooming out shows every century, and a step then passes many lives" {
   expect player.app.scroll.position > 100
 }
 
+test "zoomed out, a row whose people were born in one year gives that year once" {
+  var player = Player.new()
+  labels = player.press("h\rh\t-")
+    .lines()
+    .filter_map(line => { (try line.strip_prefix(" b. ")).words().first() })
+
+  expect labels.last_items(2) == ["1939–1940", "1941"]
+}
+
 test "zooming in shows the stays of several people" {
   var player = Player.new()
   screen = player.press(home + "-+++")
