@@ -17,22 +17,13 @@ const plaque_rows = 4
 // The digits act on the selected person, so only their stays are numbered.
 pub fn stone(attempt: Attempt, person: Person, is_selected: Bool) {
   life = attempt.life(person)
-  ui.column(width: :fixed(stone_columns), () => {
-    ui.label("╭{"─".repeat(stone_columns - 2)}╮", style: ink.faint)
-    ui.column(padding: (2, 0), () => {
-      ui.text(inscription.heading(life), style: ink.strong, align: :center)
-      ui.text(
-        "“{inscription.epitaph(person, life)}”",
-        style: Style { italic: true },
-        align: :center,
-      )
-      ui.text(inscription.family(attempt.people(), life), style: ink.faint, align: :center)
-      ui.label("")
-      stay_lines(attempt, person, homes: true, is_numbered: is_selected)
-      stay_lines(attempt, person, homes: false, is_numbered: is_selected)
-    })
-
-    ui.label("╰{"─".repeat(stone_columns - 2)}╯", style: ink.faint)
+  ui.panel("", width: :fixed(stone_columns), padding: (1, 0), border_style: ink.faint, () => {
+    ui.text(inscription.heading(life), style: ink.strong, align: :center)
+    ui.text("“{inscription.epitaph(person, life)}”", style: Style { italic: true }, align: :center)
+    ui.text(inscription.family(attempt.people(), life), style: ink.faint, align: :center)
+    ui.label("")
+    stay_lines(attempt, person, homes: true, is_numbered: is_selected)
+    stay_lines(attempt, person, homes: false, is_numbered: is_selected)
   })
 }
 

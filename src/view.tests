@@ -478,6 +478,22 @@ test "the smallest windows show eight stays in full, at every zoom" {
   player.check_memorial(player.app.scroll.selected())
 }
 
+test "beside the scroll, eight stays are inside a frame with four sides" {
+  var player = Player.new((120, 20))
+  player.select_named("George Bramley 1829–1898")
+  stone = player.press("")
+    .lines()[3..18]
+    .map(line => line.char_list()[70..].map(cell => "{cell}").join(""))
+  expect stone[0] == "╭{"─".repeat(48)}╮" and stone[14] == "╰{"─".repeat(48)}╯"
+  for line in stone[1..14] {
+    expect line.starts_with("│ ") and line.ends_with(" │") and line.char_count() == 50
+  }
+
+  for index, stay in inscription.listed_stays(player.selected()) {
+    expect stone[6 + index].contains(inscription.stay_line(stay))
+  }
+}
+
 // A window that's too small even for the message shows how it begins, and then an ellipsis.
 fn check_message(screen: Str, message: Str, size: (Int, Int)) {
   (columns, rows) = size
