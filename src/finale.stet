@@ -27,11 +27,16 @@ pub fn show(attempt: Attempt, tells_shortest: Bool) {
       tell(challenge, "The shortest journey", challenge.shortest)
     } else {
       prose(journey.comparison(challenge, attempt.chain), ink.plain)
-      rows = attempt.chain.size + challenge.shortest.size + 3
+      var rows = attempt.chain.size + 1
+      if not is_given_shortest(attempt) { rows += challenge.shortest.size + 2 }
       ui.canvas(height: :fixed(rows), (edit frame) => draw_chains(edit frame, attempt))
       tell(challenge, "The story's journey", attempt.chain)
     }
   }))
+}
+
+fn is_given_shortest(attempt: Attempt) -> Bool {
+  attempt.chain.map(link => link.person) == attempt.challenge.shortest.map(link => link.person)
 }
 
 fn draw_chains(edit frame: Frame, attempt: Attempt) {
@@ -46,6 +51,7 @@ fn draw_chains(edit frame: Frame, attempt: Attempt) {
 
   timeline.draw_axis(edit frame)
   draw_chain(edit frame, 0, timeline, "Your chain", attempt.people(), attempt.chain)
+  if is_given_shortest(attempt) { return }
   draw_chain(
     edit frame,
     attempt.chain.size + 2,

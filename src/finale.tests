@@ -29,6 +29,13 @@ fn told(attempt: Attempt, tells_shortest: Bool = false) -> Text {
   frame.text().words().list().join(" ")
 }
 
+test "the very chain that's given as shortest is drawn once, as the player's" {
+  text = told(attempt_among(village(), [0, 2, 4]))
+  expect text.contains("Your chain 1700") and not text.contains("The shortest")
+  expect text.words().list().count(word => word.contains("■")) == 3
+  expect told(attempt_among(village(), [0, 1, 2, 4])).contains("The shortest")
+}
+
 test "a story is still within living memory if a teller outlives the target" {
   var people = village()
   people[4] = samples.life(1780, [(2, 1790, 1801)])
