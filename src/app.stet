@@ -134,15 +134,20 @@ pub fn App.take_back(edit self) {
 }
 
 pub fn App.ask_for_hint(edit self) {
-  claim @attempts == old @attempts
+  claim @keeps_other_chains(old self) and @attempt().chain == (old self).attempt().chain
+
+  // No hint is shown without counting against the chain.
+  spec given = (old self).attempt().hint()
+  claim if given is none { identical(self, old self) } else { @attempt().is_hinted }
 
   // The hint that's shown is the one that was proved true.
-  claim if @attempt().hint() is some(proved_hint) { @notice == :hint(proved_hint) }
+  claim if given is some(proved_hint) { @notice == :hint(proved_hint) }
 
   // Enter then marks the person that the hint names.
-  claim if @attempt().hint() is some(:next(person, _)) { @scroll.selected() == person }
+  claim if given is some(:next(person, _)) { @scroll.selected() == person }
 
   hint = @attempt().hint() else return
+  @attempts[@story].note_hint()
   @notice = :hint(hint)
   if hint is :next(person, _) { @go_to(person) } else { @go_to_teller() }
 }

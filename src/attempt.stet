@@ -7,7 +7,12 @@ import ./telling { Link, Scene, could_learn, could_tell }
 
 part proofs/attempt
 
-pub type Attempt { pub readonly challenge: Challenge, pub readonly chain: List<Link> = [] }
+pub type Attempt {
+  pub readonly challenge: Challenge,
+  pub readonly chain: List<Link> = [],
+  // This is true from when the player asks for a hint until they take back the witness.
+  pub readonly is_hinted: Bool = false,
+}
   // Whatever the player does, their chain keeps the rules.
   claim @chain.is_empty()
     or is_from_witness(@challenge.people.value, @challenge.story.event, @chain)
@@ -79,7 +84,7 @@ pub fn Attempt.chance_for(self, person: Person) -> Scene? {
 
 // Adds the person to the chain, or returns false if the story can't pass to them.
 pub fn Attempt.mark(edit self, person: Person) -> Bool {
-  claim identical(@challenge, old @challenge)
+  claim identical(@challenge, old @challenge) and @is_hinted == old @is_hinted
   claim every scene: Scene {
     if (old self).could_join(person, scene) { result }
   }
@@ -104,8 +109,13 @@ pub fn Attempt.take_back(edit self) -> Person? {
     result is none and @chain.is_empty()
   }
 
+  claim @is_hinted == (old @is_hinted and (old @chain).size != 1)
+
+  if @chain.size == 1 { @is_hinted = false }
   @chain.pop()?.person
 }
+
+pub fn Attempt.note_hint(edit self) { @is_hinted = true }
 
 // The player could mark the person next, and go on to finish with `total` people.
 pub spec fn Attempt.could_finish(self, person: Person, total: Int) -> Bool {

@@ -42,15 +42,19 @@ fn is_given_shortest(attempt: Attempt) -> Bool {
 fn draw_chains(edit frame: Frame, attempt: Attempt) {
   challenge = attempt.challenge
   members = (attempt.chain + challenge.shortest).map(link => copy attempt.life(link.person))
+  title = if attempt.is_hinted { "Your chain, with hints" } else { "Your chain" }
+
+  // The title shares a row with the years, and the first may begin two columns before the bars.
+  left = max(name_columns, title.size + 3)
   timeline = Timeline {
     start: members.map(life => life.born).min() else panic("a solution isn't empty"),
     end: (members.map(life => life.died).max() else panic("a solution isn't empty")) + 1,
-    left: name_columns,
-    width: max(frame.columns - name_columns - 1, 0),
+    left,
+    width: max(frame.columns - left - 1, 0),
   }
 
   timeline.draw_axis(edit frame)
-  draw_chain(edit frame, 0, timeline, "Your chain", attempt.people(), attempt.chain)
+  draw_chain(edit frame, 0, timeline, title, attempt.people(), attempt.chain)
   if is_given_shortest(attempt) { return }
   draw_chain(
     edit frame,

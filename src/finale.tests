@@ -36,6 +36,15 @@ test "the very chain that's given as shortest is drawn once, as the player's" {
   expect told(attempt_among(village(), [0, 1, 2, 4])).contains("The shortest")
 }
 
+test "a hinted chain says so, and its title never runs into the years" {
+  var people = village()
+  people[0].born = each(1660..=1690)
+  var attempt = attempt_among(people, [0, 2, 4])
+  expect not told(attempt).contains("with hints")
+  attempt.note_hint()
+  expect told(attempt).contains("Your chain, with hints 1")
+}
+
 test "a story is still within living memory if a teller outlives the target" {
   var people = village()
   people[4] = samples.life(1780, [(2, 1790, 1801)])

@@ -345,6 +345,26 @@ test "it's a dead end if the only listeners are already in the chain" {
   expect player.press("h").contains("This is a dead end. Press u to take the last person back.")
 }
 
+test "a chain is hinted from h until its witness is taken back" {
+  start = Player.new()
+  for (keys, is_hinted) in [
+    ("\r", false),
+    ("h", true),
+    ("hu", true),  // There's no witness to take back.
+    ("\rh", true),
+    ("h\rh\ru", true),
+    ("h\rh\ruu", false),
+    ("h\ru\r", false),
+    ("mh\r?h?", false),  // These screens have no hints.
+    ("hm" + down + "\r", false),
+    ("hm" + down + "\r\rum" + up + "\r", true),
+  ] {
+    var player = copy start
+    _ = player.press(keys)
+    expect player.app.attempt().is_hinted == is_hinted
+  }
+}
+
 test "the help covers the game until it's closed" {
   var player = Player.new()
   expect player.press("?").contains("Reading the scroll")
