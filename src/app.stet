@@ -15,6 +15,8 @@ pub type App {
   // There's an attempt for each story, and `story` is the position of the current one.
   pub readonly attempts: List<Attempt>,
   pub story: Size = 0,
+  // Each story's best finished attempt, if it has had one.
+  pub readonly bests: List<Attempt?>,
   pub is_choosing: Bool = true,
   pub is_reading_help: Bool = false,
   pub is_asking_to_quit: Bool = false,
@@ -28,10 +30,25 @@ pub type App {
   claim @attempts.size == @cemetery.challenges.size
     and every story, attempt in @attempts { attempt.challenge == @cemetery.challenges[story] }
 
+  // A best always reaches its own story's target.
+  claim @bests.size == @attempts.size and every story, kept in @bests {
+    if kept is some(best) {
+      best.challenge == @cemetery.challenges[story] and best.is_solved()
+    }
+  }
+
+  // Nothing that the player does loses a best, lengthens it, or adds hints to one of the same size.
+  claim every method {
+    @bests.size == (old @bests).size and every story, kept in old @bests {
+      if kept is some(before) { @bests[story] is some(now) and now.rank() <= before.rank() }
+    }
+  }
+
 pub fn App.new(cemetery: Cemetery) -> App {
   App {
     cemetery,
     attempts: cemetery.challenges.map(challenge => Attempt.new(challenge)),
+    bests: List.filled(cemetery.challenges.size, none),
     scroll: Scroll.new(cemetery.people.value),
   }
 }
@@ -66,6 +83,11 @@ pub fn App.attempt(self) -> read Attempt {
   claim result.challenge.people.value == @people()
 
   @attempts[@story]
+}
+
+// Says whether quitting would lose a chain or a best.
+pub fn App.has_unsaved(self) -> Bool {
+  @attempts.any(attempt => not attempt.chain.is_empty()) or @bests.any(best => best is not none)
 }
 
 pub fn App.move_years(edit self, years: Int) { @scroll.move_years(@cemetery.people.value, years) }
@@ -114,7 +136,18 @@ pub fn App.mark(edit self) {
     @attempts == old @attempts and @notice == :refused
   }
 
+  // A best changes exactly when this mark finishes a chain that beats it.
+  claim every story, before in old @bests {
+    @bests[story]
+      == if story == @story and @attempt() != (old self).attempt() and @attempt().beats(before) {
+        @attempt()
+      } else {
+        before
+      }
+  }
+
   if @attempts[@story].mark(@scroll.selected()) {
+    if @attempt().beats(@bests[@story]) { @bests[@story] = @attempt() }
     @look_through(:listeners)
   } else {
     @notice = :refused
@@ -122,7 +155,7 @@ pub fn App.mark(edit self) {
 }
 
 pub fn App.take_back(edit self) {
-  claim @keeps_other_chains(old self)
+  claim @keeps_other_chains(old self) and @bests == old @bests
 
   spec before = (old self).attempt().chain
   claim @attempt().chain == before[..max(before.size - 1, 0)]

@@ -117,6 +117,21 @@ pub fn Attempt.take_back(edit self) -> Person? {
 
 pub fn Attempt.note_hint(edit self) { @is_hinted = true }
 
+// Says whether this chain should take the place of its story's best, which may be none.
+pub fn Attempt.beats(self, best: Attempt?) -> Bool {
+  claim result == (@is_solved() and if best is some(other) { @rank() < other.rank() } else { true })
+
+  if not @is_solved() { return false }
+  other = best else return true
+  @chain.size < other.chain.size
+    or (@chain.size == other.chain.size and other.is_hinted and not @is_hinted)
+}
+
+// A lower rank is better. Hints count against a chain, but for less than one more person does.
+pub spec fn Attempt.rank(self) -> Int {
+  2 * @chain.size + if @is_hinted { 1 } else { 0 }
+}
+
 // The player could mark the person next, and go on to finish with `total` people.
 pub spec fn Attempt.could_finish(self, person: Person, total: Int) -> Bool {
   any solution: List<Link> {

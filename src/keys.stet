@@ -12,11 +12,12 @@ pub fn intercept(edit app: App, event: Event, has_room: Bool) -> Outcome {
   spec before = old app
   spec is_q = event is :key(:char('q'), :plain)
   spec is_yes = event is :key(:char('y' | 'Y'), :plain)
-  spec is_unmarked = every attempt in before.attempts { attempt.chain.is_empty() }
+  spec is_safe = (every attempt in before.attempts { attempt.chain.is_empty() })
+    and every best in before.bests { best is none }
 
   // A chain is only lost by saying yes to the question, and only q asks it.
-  claim (result is :quits) == if before.is_asking_to_quit { is_yes } else { is_q and is_unmarked }
-  claim app.is_asking_to_quit == (is_q and not is_unmarked and not before.is_asking_to_quit)
+  claim (result is :quits) == if before.is_asking_to_quit { is_yes } else { is_q and is_safe }
+  claim app.is_asking_to_quit == (is_q and not is_safe and not before.is_asking_to_quit)
 
   // Asking, answering and keys in a small window change nothing else. Nothing holds up Ctrl-C.
   claim (result is :passed_on)
@@ -30,7 +31,7 @@ pub fn intercept(edit app: App, event: Event, has_room: Bool) -> Outcome {
   }
 
   if event is :key(:char('q'), :plain) {
-    if app.attempts.all(attempt => attempt.chain.is_empty()) { return :quits }
+    if not app.has_unsaved() { return :quits }
     app.is_asking_to_quit = true
     return :taken
   }

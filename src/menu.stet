@@ -28,26 +28,35 @@ fn page(edit app: App, margin: Size) {
         + "Teller and listener must share a home, a school or a trade in the same year. "
         + "That must be after the year the teller learned it, and the listener must be at least {telling.remembering_age}."
     )
-    app.story =
-      ui.list("stories", app.attempts.size, app.story, index => story_row(app.attempts[index]))
+    app.story = ui.list(
+      "stories",
+      app.attempts.size,
+      app.story,
+      index => story_row(app.attempts[index], app.bests[index]),
+    )
     ui.text(question(app.attempt()), style: ink.speech)
   })
 }
 
-fn story_row(attempt: Attempt) {
+fn story_row(attempt: Attempt, best: Attempt?) {
   challenge = attempt.challenge
   ui.row(() => {
     ui.label(" {challenge.story.event.year}  {challenge.story.title}", width: :fixed(33))
     ui.label("to {advice.target_title(challenge)}", width: :fill)
-    ui.label("{progress(attempt)} ")
+    status = if best is some(finished) { outcome(finished) } else { progress(attempt) }
+    ui.label("{status} ")
   })
 }
 
 fn progress(attempt: Attempt) -> Text {
-  (size, shortest) = (attempt.chain.size, attempt.challenge.shortest.size)
-  if size == 0 { return "{shortest} people" }
-  if not attempt.is_solved() { return "{size} marked" }
-  if size == shortest { "★ done in {size}" } else { "done in {size}, not {shortest}" }
+  size = attempt.chain.size
+  if size == 0 { "{attempt.challenge.shortest.size} people" } else { "{size} marked" }
+}
+
+fn outcome(best: Attempt) -> Text {
+  (size, shortest) = (best.chain.size, best.challenge.shortest.size)
+  if size != shortest { return "done in {size}, not {shortest}" }
+  if best.is_hinted { "{size} with hints" } else { "★ done in {size}" }
 }
 
 fn question(attempt: Attempt) -> Text {

@@ -365,6 +365,56 @@ test "a chain is hinted from h until its witness is taken back" {
   }
 }
 
+const matthew = "Matthew Dunwood 1843–1918"
+const harold = "Harold Penhurst 1883–1972"
+const ernest = "Ernest Oakhurst 1896–1969"
+const nora = "Nora Kestwell 1897–1970"
+
+// Marks the people and then the target, and returns the ending.
+fn Player.finish_with(edit self, names: [Str]) -> Text {
+  @mark_named(names)
+  @press("t\r")
+}
+
+// Reads the end of the Flood's row on the menu, and opens that story again.
+fn Player.flood_row(edit self) -> Text {
+  menu = @press("m")
+  _ = @press("\r")
+  (_, rest) = menu.cut_text("to the last lamplighter")
+  (rest else panic("the Flood has a row")).lines()[0].trim()
+}
+
+test "the menu describes a story's best, whatever becomes of its chain" {
+  var player = Player.new()
+  _ = player.finish_with([matthew, ernest, nora])
+  for _ in 0..4 {
+    _ = player.press("u")
+    expect player.flood_row() == "done in 4, not 3"
+  }
+
+  ending = player.finish_with([matthew, harold])
+  expect ending.contains("Your chain  ") and ending.contains("The shortest  ")
+  expect player.flood_row() == "★ done in 3"
+
+  _ = player.press("uu")
+  _ = player.finish_with([ernest, nora])
+  expect player.flood_row() == "★ done in 3"
+}
+
+test "hints earn no ★, though a shorter chain with them beats a longer one without" {
+  var player = Player.new()
+  _ = player.finish_with([matthew, ernest, nora])
+  _ = player.press("uuuh\rh\r")
+  expect player.flood_row() == "3 with hints"
+
+  _ = player.press("uuu")
+  _ = player.finish_with([matthew, ernest])
+  expect player.flood_row() == "★ done in 3"
+
+  expect player.press("uuh\rh\r").contains("Your chain, with hints")
+  expect player.flood_row() == "★ done in 3"
+}
+
 test "the help covers the game until it's closed" {
   var player = Player.new()
   expect player.press("?").contains("Reading the scroll")
@@ -381,6 +431,11 @@ test "q quits at once if everyone has been taken back" {
   var player = Player.new()
   _ = player.press("\ruq")
   expect player.session.has_quit()
+}
+
+test "q asks if there's a best, even with nobody marked" {
+  var player = Player.new()
+  expect player.press("h\rh\rh\ruuuq").contains(question) and player.marked().is_empty()
 }
 
 test "with someone marked, q asks first, and any answer but y only takes the question away" {
