@@ -18,6 +18,7 @@ pub type App {
   // Each story's best finished attempt, if it has had one.
   pub readonly bests: List<Attempt?>,
   pub is_choosing: Bool = true,
+  pub is_reading_best: Bool = false,
   pub is_reading_help: Bool = false,
   pub is_asking_to_quit: Bool = false,
   pub scroll: Scroll,
@@ -66,6 +67,19 @@ pub fn App.open_story(edit self) {
   @tells_shortest = false
   @look_through(:everyone)
   @go_to_teller()
+}
+
+// Shows the current story's best as an ending, if it has one.
+pub fn App.open_best(edit self) {
+  claim @attempts == old @attempts and @bests == old @bests
+
+  if @bests[@story] is none { return }
+  @is_reading_best = true
+  @tells_shortest = false
+}
+
+pub fn App.go_to_menu(edit self) {
+  (@is_choosing, @is_reading_best, @is_reading_help) = (true, false, false)
 }
 
 // Goes back to the stories, and offers the next one.

@@ -14,6 +14,7 @@ const keys = [
   ("c  t", "go to the end of your chain, or to the target"),
   ("h", "ask for a hint"),
   ("m  q", "go to the menu of stories, or quit"),
+  ("b", "on the menu, show your best chain for that story"),
 ]
 
 pub fn show() {

@@ -47,6 +47,8 @@ fn covered_screen(edit app: App) {
 fn current_screen(edit app: App) {
   if app.is_reading_help {
     help_screen(edit app)
+  } else if app.is_reading_best {
+    best_screen(edit app)
   } else if app.is_choosing {
     menu_screen(edit app)
   } else if app.attempt().is_solved() {
@@ -56,7 +58,7 @@ fn current_screen(edit app: App) {
   }
 
   if ui.is_pressed(:char('?')) { app.is_reading_help = not app.is_reading_help }
-  if ui.is_pressed(:char('m')) { (app.is_choosing, app.is_reading_help) = (true, false) }
+  if ui.is_pressed(:char('m')) { app.go_to_menu() }
 }
 
 // The last row of every screen says which keys work.
@@ -76,17 +78,28 @@ fn help_screen(edit app: App) {
 
 fn menu_screen(edit app: App) {
   menu.show(edit app)
-  key_line(app, "↑↓ choose  Enter play  ? help  q quit")
+  key_line(app, "↑↓ choose  Enter play  b best  ? help  q quit")
   if ui.is_pressed(:enter) { app.open_story() }
+  if ui.is_pressed(:char('b')) { app.open_best() }
 }
 
 fn journey_screen(edit app: App) {
   finale.show(app.attempt(), app.tells_shortest)
-  other = if app.tells_shortest { "your journey" } else { "the shortest journey" }
-  key_line(app, "↑↓ read  s {other}  u undo  Enter next story  q quit")
+  ending_keys(edit app, "u undo  Enter next story")
   if ui.is_pressed(:enter) { app.finish_story() }
-  if ui.is_pressed(:char('s')) { app.tells_shortest = not app.tells_shortest }
   if is_undo_pressed() { app.take_back() }
+}
+
+fn best_screen(edit app: App) {
+  finale.show(app.bests[app.story] else panic("b only opens a best"), app.tells_shortest)
+  ending_keys(edit app, "Esc back")
+  if ui.is_pressed(:enter) or ui.is_pressed(:escape) { app.go_to_menu() }
+}
+
+fn ending_keys(edit app: App, ways_out: Str) {
+  other = if app.tells_shortest { "your journey" } else { "the shortest journey" }
+  key_line(app, "↑↓ read  s {other}  {ways_out}  q quit")
+  if ui.is_pressed(:char('s')) { app.tells_shortest = not app.tells_shortest }
 }
 
 fn is_undo_pressed() -> Bool { ui.is_pressed(:backspace) or ui.is_pressed(:char('u')) }
