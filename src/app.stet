@@ -4,6 +4,7 @@ import ./cemetery { Cemetery }
 import ./inscription
 import ./lens { Lens }
 import ./lives { Life, Person }
+import ./save { Flaw, Marks, Progress, Save }
 import ./scroll { Scroll }
 import ./telling { Link }
 
@@ -17,6 +18,7 @@ pub type App {
   pub story: Size = 0,
   // Each story's best finished attempt, if it has had one.
   pub readonly bests: List<Attempt?>,
+  last_changed: Size = 0,
   pub is_choosing: Bool = true,
   pub is_reading_best: Bool = false,
   pub is_reading_help: Bool = false,
@@ -52,6 +54,27 @@ pub fn App.new(cemetery: Cemetery) -> App {
     bests: List.filled(cemetery.challenges.size, none),
     scroll: Scroll.new(cemetery.people.value),
   }
+}
+
+// Starts at the menu, on the story that last changed.
+pub fn App.restore(cemetery: Cemetery, save: Save) -> App {
+  if save.cemetery != cemetery.number { fail Flaw.other_cemetery }
+  if not (save.last_changed < save.stories.size == cemetery.challenges.size) { fail Flaw.malformed }
+
+  var attempts = List<Attempt>(), bests = List<Attempt?>()
+  for story, challenge in cemetery.challenges {
+    (attempt, best) = save.stories[story].replay(challenge)
+    attempts.push(attempt)
+    bests.push(best)
+  }
+
+  story = save.last_changed
+  App { ..App.new(cemetery), attempts, bests, story, last_changed: story }
+}
+
+pub fn App.to_save(self) -> Save {
+  stories = List.filled_by(@attempts.size, story => Progress.of(@attempts[story], @bests[story]))
+  Save { cemetery: @cemetery.number, last_changed: @last_changed, stories }
 }
 
 // Nothing differs from `before`, except whether the question about quitting is shown.
@@ -162,6 +185,7 @@ pub fn App.mark(edit self) {
 
   if @attempts[@story].mark(@scroll.selected()) {
     if @attempt().beats(@bests[@story]) { @bests[@story] = @attempt() }
+    @last_changed = @story
     @look_through(:listeners)
   } else {
     @notice = :refused
@@ -175,6 +199,7 @@ pub fn App.take_back(edit self) {
   claim @attempt().chain == before[..max(before.size - 1, 0)]
 
   person = @attempts[@story].take_back() else return
+  @last_changed = @story
   @tells_shortest = false
   @look_through(:listeners)
   @go_to(person)
@@ -194,6 +219,7 @@ pub fn App.ask_for_hint(edit self) {
   claim if given is some(:next(person, _)) { @scroll.selected() == person }
 
   hint = @attempt().hint() else return
+  if not @attempt().is_hinted { @last_changed = @story }
   @attempts[@story].note_hint()
   @notice = :hint(hint)
   if hint is :next(person, _) { @go_to(person) } else { @go_to_teller() }
