@@ -4,7 +4,7 @@ import ./cemetery { Cemetery }
 import ./inscription
 import ./lens { Lens }
 import ./lives { Life, Person }
-import ./save { Flaw, Marks, Progress, Save }
+import ./save { Flaw, Marks, Progress, Save, Saving }
 import ./scroll { Scroll }
 import ./telling { Link }
 
@@ -19,6 +19,7 @@ pub type App {
   // Each story's best finished attempt, if it has had one.
   pub readonly bests: List<Attempt?>,
   last_changed: Size = 0,
+  pub saving: Saving = :off,
   pub is_choosing: Bool = true,
   pub is_reading_best: Bool = false,
   pub is_reading_help: Bool = false,
@@ -124,6 +125,13 @@ pub fn App.attempt(self) -> read Attempt {
 
 // Says whether quitting would lose a chain or a best.
 pub fn App.has_unsaved(self) -> Bool {
+  claim if @saving is :off {
+    result
+      == ((any attempt in @attempts { attempt.chain.size > 0 })
+        or any best in @bests { best is not none })
+  }
+
+  if @saving is not :off { return @saving.on_disk()?.stories != @to_save().stories }
   @attempts.any(attempt => not attempt.chain.is_empty()) or @bests.any(best => best is not none)
 }
 

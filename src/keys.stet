@@ -12,10 +12,9 @@ pub fn intercept(edit app: App, event: Event, has_room: Bool) -> Outcome {
   spec before = old app
   spec is_q = event is :key(:char('q'), :plain)
   spec is_yes = event is :key(:char('y' | 'Y'), :plain)
-  spec is_safe = (every attempt in before.attempts { attempt.chain.is_empty() })
-    and every best in before.bests { best is none }
+  spec is_safe = not before.has_unsaved()
 
-  // A chain is only lost by saying yes to the question, and only q asks it.
+  // A chain or a best is only lost by saying yes to the question, and only q asks it.
   claim (result is :quits) == if before.is_asking_to_quit { is_yes } else { is_q and is_safe }
   claim app.is_asking_to_quit == (is_q and not is_safe and not before.is_asking_to_quit)
 

@@ -1,9 +1,10 @@
 // These tests run the real main on a fake terminal. Time is simulated, so waiting takes no time.
 import sockets { FakeSignals }
-import system { FakeEnv, FakeLog, FakeStdin, FakeStdout }
+import system { FakeDisk, FakeEnv, FakeLog, FakeStdin, FakeStdout }
 import unix { FakeTerminal }
 
-with Env = FakeEnv.new(),
+with Env = FakeEnv { vars: Map.of_pairs([("HOME", "/home/ann")]) },
+  Fs, Disk, FileInfo, FileControl = FakeDisk.new(),
   Log = FakeLog.new(),
   Signals = FakeSignals.new(),
   Stdin = FakeStdin { input: [], stays_open: true },
@@ -33,6 +34,7 @@ test "Ctrl-C isn't a success" {
 
 test "with someone marked, q and y end the game well, and Ctrl-C ends it at once" {
   run_as_written()
+  Env.arguments = ["--no-save"]
   (typed, status) = each(
     ("h\rhqy", 0),
     ("h\rhqY", 0),
@@ -46,6 +48,7 @@ test "with someone marked, q and y end the game well, and Ctrl-C ends it at once
 
 test "the keys for quitting work in a window that has become too small" {
   run_as_written()
+  Env.arguments = ["--no-save"]
   (typed, status) = each(("qy", 0), ("\x03", 130), ("q\x03", 130), ("uqny\x03", 130))
   Stdin.after(1s, "\rh\r")
   Terminal.after(2s, 30, 10)
@@ -56,6 +59,7 @@ test "the keys for quitting work in a window that has become too small" {
 
 test "in a window that starts too small, keys that were typed ahead mark nobody" {
   run_as_written()
+  Env.arguments = ["--no-save"]
   Terminal.rows = 19
   Stdin.input = "\r\rq\x03".bytes
   expect main() == 0
@@ -83,4 +87,13 @@ test "a number on the command line picks that cemetery" {
   Env.arguments = ["644"]
   Stdin.after(2s, "q")
   expect main() == 0 and Stdout.out.contains("no. 644, where 3,824 are buried")
+}
+
+test "--no-save touches no file, and can't be given with --saves" {
+  run_as_written()
+  Env.arguments = ["--no-save"]
+  Stdin.after(1s, "\r\rqy")
+  expect main() == 0
+  Env.arguments = ["--no-save", "--saves", "saves"]
+  expect main() == 2 and Fs.changes_tried == 0
 }

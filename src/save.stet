@@ -12,8 +12,26 @@ pub data Marks { people: List<Person>, is_hinted: Bool }
 
 pub Save is Json { is_saved = true }
 
+// How the last try at saving went. After a failure, `kept` is the save before it, if that's intact.
+pub type Saving = off | saved(Save) | failed(Save, kept: Save?)
+
+pub fn Saving.last_tried(self) -> Save? {
+  match self {
+    :off => none
+    :saved(save) | :failed(save, _) => save
+  }
+}
+
+pub fn Saving.on_disk(self) -> Save? {
+  match self {
+    :off => none
+    :saved(save) => save
+    :failed(_, kept) => kept
+  }
+}
+
 // Why a save can't be used.
-pub table Flaw     | message: LogLine {
+pub table Flaw     | message: Str {
   cut_short        | "is cut short"
   malformed        | "is malformed"
   other_cemetery   | "is another cemetery's"

@@ -1,0 +1,77 @@
+// A cemetery's save on disk. No other module uses files.
+import io
+import json
+import ./app { App }
+import ./cemetery { Cemetery }
+import ./save { Flaw, Save }
+
+// No other game can open the same save until this is dropped, or its process ends.
+pub type SaveFile { pub readonly path: Path, _lock: io.File }
+
+// Why the game can't start with this save.
+pub data Refusal { reason: Text }
+
+pub fn SaveFile.open(folder: Path, number: u32) -> SaveFile {
+  make_folder(folder) catch e {
+    fail Refusal { reason: "the folder {folder} can't be made: {e.reason}" }
+  }
+
+  // The lock has a file of its own, since each save puts a new file at `path`.
+  path: Path = "{folder}/cemetery-{number}.json"
+  lock = take_lock("{folder}/.cemetery-{number}.lock") catch e {
+    problem = if e.reason is :busy {
+      "is in use by another running game"
+    } else {
+      "can't be locked: {e.reason}"
+    }
+
+    fail Refusal { reason: "the save {path} {problem}" }
+  }
+
+  SaveFile { path, _lock: lock }
+}
+
+// A disk that can't be written for now is no reason to refuse a save that's already on it.
+fn make_folder(folder: Path) {
+  io.make_folders(folder) catch e {
+    if io.stat(folder)?.kind != :folder { fail e }
+  }
+}
+
+// For the same reason, a lock's file will do even if it can only be read.
+fn take_lock(path: Path) -> io.File {
+  file = io.open_to_write(path, durable: false) catch e {
+    io.open(path) catch _ { fail e }
+  }
+
+  file.lock(0s)
+  file
+}
+
+// Returns the game as it was saved, or a fresh one if there's no save.
+pub fn load(path: Path, cemetery: Cemetery) -> App {
+  var app = App.restore(cemetery, Save.decode(io.read(path))) catch e {
+    match e {
+      io.Error { reason: :missing, .. } => App.new(cemetery)
+      io.Error(error) => fail Refusal { reason: "the save {path} can't be read: {error.reason}" }
+      Flaw(flaw) => fail Refusal { reason: "the save {path} {flaw.message}" }
+    }
+  }
+
+  app.saving = :saved(app.to_save())
+  app
+}
+
+// Saves everything, if anything has changed since the last try.
+pub fn save_changes(edit app: App, path: Path) {
+  save = app.to_save()
+  if app.saving.last_tried() == save { return }
+  io.save(path, json.encode(save)) catch _ {
+    // A write can fail after it has replaced the old save, or because that has been taken away.
+    found: Save? = load(path, app.cemetery).to_save() catch _ { none }
+    app.saving = :failed(save, kept: if found == app.saving.on_disk() { found } else { none })
+    return
+  }
+
+  app.saving = :saved(save)
+}

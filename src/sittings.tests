@@ -1,0 +1,194 @@
+// These tests run several games as processes of their own, on one simulated machine.
+import extra/tui
+import server/scenarios {
+  HostProcess, becomes_true, main_host, read_file, run_command, start_command, write_file,
+}
+import ./main as program
+
+fn on_machine(scene: fn()) {
+  scenarios.run(program.main, autostart: false, settings: ["HOME=/home/ann"], scene)
+}
+
+const folder = "/home/ann/.within-living-memory"
+const save = "/home/ann/.within-living-memory/cemetery-1.json"
+const question = "Quit and lose your chains?"
+const up = "\x1b[A"
+const down = "\x1b[B"
+
+// `pane` has been given the first `seen` bytes of the game's output.
+type Sitting { game: HostProcess, pane: tui.Pane, seen: Size = 0 }
+
+fn Sitting.new(arguments: Str = "") -> Sitting {
+  var sitting = Sitting {
+    game: start_command(arguments, has_terminal: true),
+    pane: tui.Pane.new(80, 24, 0),
+  }
+
+  expect sitting.press("").contains("Enter play")
+  sitting
+}
+
+// Returns the text on the screen after the keys.
+fn Sitting.press(edit self, keys: Str) -> Text {
+  @game.type_text(keys)
+  scenarios.wait(1s)
+  output = @game.terminal_output()
+  _ = @pane.push(output.bytes[@seen..])
+  @seen = output.size
+  @pane.frame(0).text()
+}
+
+// Goes down the possible listeners until it comes to this one, and marks them.
+fn Sitting.tell(edit self, name: Str) -> Text {
+  var screen = @press("\x1b[H")
+  while not screen.contains("── {name} of") { screen = @press(down) }
+  @press("\r")
+}
+
+fn Sitting.quit(self, keys: Str = "q") {
+  @game.type_text(keys)
+  expect @game.wait_for_exit(1s) == 0
+}
+
+fn has_row(menu: Str, title: Str, status: Str) -> Bool {
+  menu.lines().any(line => line.contains(title) and line.trim().ends_with(status))
+}
+
+// A hint finds Matthew, and taking him back forgets it.
+const mark_matthew = "\rh\ru\r"
+
+test "chains are there at the next start, however the game ended" with scenarios {
+  set_time_limit(120s)
+  ending = each("q", "Ctrl-C", "SIGKILL", "power cut")
+  on_machine(() => {
+    var first = Sitting.new()
+    _ = first.press(mark_matthew)
+    _ = first.tell("Ernest Oakhurst")
+    expect first.press("m{down}\rh\r").contains("1 marked")
+    match ending {
+      "q" => first.quit()
+      "Ctrl-C" => first.game.type_text("\x03")
+      "SIGKILL" => first.game.signal(:kill)
+      else => scenarios.power_loss()
+    }
+
+    scenarios.wait(1s)
+    var next = Sitting.new()
+    menu = next.press("")
+    expect has_row(menu, "Flood", "2 marked") and has_row(menu, "Elephant", "1 marked")
+    expect next.press("\r").contains("The Elephant at the Inn must reach")
+    expect next.press("m{up}\r").contains("Matthew 1852 → Ernest 1903 → ?")
+
+    var other = Sitting.new("42")
+    expect not other.press("").contains("marked")
+  })
+}
+
+test "a best outlasts its chain, in the folder that --saves names" with scenarios {
+  set_time_limit(120s)
+  on_machine(() => {
+    var first = Sitting.new("--saves my/saves")
+    _ = first.press(mark_matthew)
+    for name in ["Ernest Oakhurst", "Nora Kestwell"] { _ = first.tell(name) }
+    first.quit("t\ruuuuq")
+    expect read_file("my/saves/cemetery-1.json") is not none and read_file(save) is none
+
+    var next = Sitting.new("--saves my/saves")
+    expect has_row(next.press(""), "Flood", "done in 4, not 3")
+    expect next.press("b\x1b[F").contains("1942, ")
+    expect next.press("u\x1b\r").contains("0 marked, shortest 3")
+  })
+}
+
+test "a chain is still hinted after a restart, even an empty one" with scenarios {
+  set_time_limit(120s)
+  (before, after) = each(("\rh\rq", "\r"), ("\rhq", "\r\t"))
+  on_machine(() => {
+    Sitting.new().quit(before)
+    var next = Sitting.new()
+    if next.press(after).contains("0 marked") { _ = next.tell("Matthew Dunwood") }
+    _ = next.tell("Nora Kestwell")
+    ending = next.press("t\r")
+    expect ending.contains("Your chain, with hints") and not ending.contains("The shortest")
+    expect has_row(next.press("m"), "Flood", "3 with hints")
+  })
+}
+
+fn check_refusal(arguments: Str, reason: Str) {
+  before = read_file(save)
+  refused = run_command(arguments)
+  expect refused.exit_code == 1 and refused.stdout == "" and read_file(save) == before
+  expect refused.stderr == "within-living-memory: {reason}. Use --no-save to play without saving.\n"
+}
+
+// The Flood has Matthew and Nora marked, and its best goes on to Elsie.
+const sound_save = `{"cemetery":1,"last_changed":0,"stories":[`
+  + `{"chain":{"people":[2819,3304],"is_hinted":false},`
+  + `"best":{"people":[2819,3304,3650],"is_hinted":true}}`
+  + `,{"chain":{"people":[],"is_hinted":false}}`.repeat(7)
+  + `]}`
+
+test "a save in the first format can be read" with scenarios {
+  set_time_limit(120s)
+  on_machine(() => {
+    write_file(save, sound_save)
+    var sitting = Sitting.new()
+    expect has_row(sitting.press(""), "Flood", "3 with hints")
+    expect sitting.press("\r").contains("Matthew 1852 → Nora 1904 → ?")
+  })
+}
+
+test "a save that can't be used is refused, and left as it was" with scenarios {
+  set_time_limit(120s)
+  damaged: List<(Text, Text)> = [
+    (sound_save[..sound_save.size / 2], "is cut short"),
+    ("", "is cut short"),
+    ("[]", "is malformed"),
+    (sound_save.replace("3304]", "3650]"), "has a chain that couldn't have been marked"),
+    (sound_save.replace(",3650]", "]"), "has an unfinished best"),
+  ]
+  (contents, flaw) = each(damaged)
+  on_machine(() => {
+    write_file(save, contents)
+    check_refusal("", "the save {save} {flaw}")
+  })
+}
+
+test "so is another cemetery's" with scenarios {
+  set_time_limit(120s)
+  on_machine(() => {
+    Sitting.new("42").quit("\r\rq")
+    write_file(save, read_file("{folder}/cemetery-42.json") else panic("it was saved"))
+    check_refusal("", "the save {save} is another cemetery's")
+  })
+}
+
+test "so is a folder that can't be made, or a save that can't be read" with scenarios {
+  set_time_limit(120s)
+  on_machine(() => {
+    write_file(save, "mine")
+    check_refusal("--saves {save}", "the folder {save} can't be made: it isn't a folder")
+    check_refusal("HOME=", "the folder ~/.within-living-memory can't be made: HOME names no folder")
+    main_host().edit_disk(disk => { disk.denied = [save] })
+    check_refusal("", "the save {save} can't be read: access is denied")
+  })
+}
+
+test "a save is used by one game at a time" with scenarios {
+  set_time_limit(120s)
+  on_machine(() => {
+    var first = Sitting.new()
+    for keys in ["", "\r\r"] {
+      _ = first.press(keys)
+      check_refusal("", "the save {save} is in use by another running game")
+    }
+
+    before = read_file(save)
+    Sitting.new("42").quit()
+    var unsaved = Sitting.new("--no-save")
+    expect not unsaved.press("").contains("marked")
+    expect unsaved.press("\rh\rh\rh\ruuuq").contains(question)
+    unsaved.quit("y")
+    expect before is not none and read_file(save) == before
+  })
+}
