@@ -1,7 +1,7 @@
 # Notes
 
 ## Open questions
-- Should the game start in a folder that exists but can't be written, if that cemetery has never been played there? It can't make the lock that keeps a second game out, so for now it refuses, as if the folder couldn't be made. Where the cemetery has been played before, it starts.
+- Should the game start if it can't open a save's lock file for writing, as on a read-only disk, or in a read-only folder where that cemetery has never been played? It then can't keep a second game out, so for now it refuses, and says that the save can't be locked. If the disk is only full, or only the folder has become read-only, a cemetery that has been played there starts.
 
 ## Rules that must always hold
 1. A story passes only between two people who were at the same place in the same year.

@@ -17,6 +17,12 @@ const keys = [
   ("b", "on the menu, show your best chain for that story"),
 ]
 
+const saving = "Each story's chain and best are saved as you play, unless you gave --no-save. "
+  + "They're kept in ~/.within-living-memory, or the folder given by --saves. "
+  + "If saving fails, the last row says so, and your next change tries again.\n\n"
+  + "Your best is your shortest finished chain, and only earns a ★ without hints. "
+  + "A chain is hinted from when you press h until you take back its witness."
+
 pub fn show() {
   ui.scroll("help", () => ui.column(padding: (2, 1), () => {
     ui.label("Reading the scroll", style: ink.story)
@@ -48,6 +54,8 @@ pub fn show() {
       "Look for the old beside the young: lodgers, teachers and grandparents.",
       style: ink.speech,
     )
+    ui.label("")
+    ui.text(saving)
   }))
 }
 

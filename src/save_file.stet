@@ -38,12 +38,8 @@ fn make_folder(folder: Path) {
   }
 }
 
-// For the same reason, a lock's file will do even if it can only be read.
 fn take_lock(path: Path) -> io.File {
-  file = io.open_to_write(path, durable: false) catch e {
-    io.open(path) catch _ { fail e }
-  }
-
+  file = io.open_to_write(path, durable: false)
   file.lock(0s)
   file
 }

@@ -1,4 +1,5 @@
 // These tests run several games as processes of their own, on one simulated machine.
+import file_details
 import extra/tui
 import server/scenarios {
   HostProcess, becomes_true, main_host, read_file, run_command, start_command, write_file,
@@ -190,5 +191,71 @@ test "a save is used by one game at a time" with scenarios {
     expect unsaved.press("\rh\rh\rh\ruuuq").contains(question)
     unsaved.quit("y")
     expect before is not none and read_file(save) == before
+  })
+}
+
+// Marks Matthew, and then Ernest when the disk has begun to fail.
+fn sitting_that_failed(fault: scenarios.DiskFault) -> Sitting {
+  var sitting = Sitting.new()
+  expect not sitting.press(mark_matthew).contains("Not saved.")
+  scenarios.set_disk_fault(fault)
+  screen = sitting.tell("Ernest Oakhurst")
+  expect screen.contains("Matthew 1852 → Ernest 1903 → ?")
+  expect screen.lines()[23].trim()
+    == "Not saved.  +- zoom  Tab narrow  Enter mark  u undo  h hint  m menu  ? help"
+  expect sitting.press("q").contains(question)
+  sitting
+}
+
+test "if saving fails, q asks, and the last save is there at the next start" with scenarios {
+  set_time_limit(120s)
+  fault = each(scenarios.DiskFault.full, :error)
+  on_machine(() => {
+    sitting_that_failed(fault).quit("y")
+    var next = Sitting.new()
+    expect next.press("\r").contains("Matthew 1852 → ?")
+  })
+}
+
+test "the next change tries again, and saves everything" with scenarios {
+  set_time_limit(120s)
+  on_machine(() => {
+    var first = sitting_that_failed(:full)
+    scenarios.set_disk_fault(:ok)
+    expect first.press("n{down}").contains("Not saved.")
+    expect not first.tell("Nora Kestwell").contains("Not saved.")
+    first.quit()
+    var next = Sitting.new()
+    expect next.press("\r").contains("Matthew 1852 → Ernest 1903 → Nora 1904 → ?")
+  })
+}
+
+test "a change isn't shown until it has been saved" with scenarios {
+  set_time_limit(120s)
+  on_machine(() => {
+    var sitting = Sitting.new()
+    _ = sitting.press("\r")
+    scenarios.set_disk_fault(:slow(2s))
+    expect sitting.press("\r").contains("0 marked")
+    scenarios.wait(10s)
+    screen = sitting.press("")
+    expect screen.contains("1 marked") and not screen.contains("Not saved.")
+  })
+}
+
+fn make_read_only(path: Path) {
+  main_host().run_function(() => file_details.chmod(path, 0o555) catch _ { panic("it's there") })
+}
+
+test "a folder that has become read-only can still be played, by one game" with scenarios {
+  set_time_limit(120s)
+  on_machine(() => {
+    Sitting.new().quit("\r\rq")
+    make_read_only("/home/ann/.within-living-memory")
+    var sitting = Sitting.new()
+    expect has_row(sitting.press(""), "Flood", "1 marked")
+    expect sitting.press("\ru").contains("Not saved.")
+    check_refusal("", "the save {save} is in use by another running game")
+    check_refusal("42", "the save {folder}/cemetery-42.json can't be locked: access is denied")
   })
 }

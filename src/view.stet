@@ -61,18 +61,30 @@ fn current_screen(edit app: App) {
   if ui.is_pressed(:char('m')) { app.go_to_menu() }
 }
 
-// The last row of every screen says which keys work.
+// The last row of every screen says which keys work, after a warning if the last save failed.
 fn key_line(app: App, usual_keys: Str) {
-  if app.is_asking_to_quit {
-    ui.label(" {quit_question}", style: ink.selected)
-  } else {
-    ui.label(" {usual_keys}", style: ink.faint)
-  }
+  warning = if app.saving is :failed(_, _) { " Not saved. " } else { "" }
+  ui.row(height: :fixed(1), () => {
+    ui.label(warning, style: ink.refusal)
+    ui.with_size((columns, _) => {
+      if app.is_asking_to_quit {
+        ui.label(" {quit_question}", style: ink.selected)
+      } else {
+        ui.label(" {keys_that_fit(usual_keys, columns - 1)}", style: ink.faint)
+      }
+    })
+  })
+}
+
+// Two spaces separate the keys. The first are the easiest to guess, so they're left out first.
+fn keys_that_fit(listed: Str, columns: Int) -> Str {
+  (_, some(rest)) = listed.cut_text("  ") else return listed
+  if listed.char_count() <= columns { listed } else { keys_that_fit(rest, columns) }
 }
 
 fn help_screen(edit app: App) {
   help.show()
-  key_line(app, "Esc back  q quit")
+  key_line(app, "↑↓ read  Esc back  q quit")
   if ui.is_pressed(:escape) or ui.is_pressed(:enter) { app.is_reading_help = false }
 }
 

@@ -577,6 +577,30 @@ test "on any screen, y or Y answers q by quitting, and any other key by changing
   }
 }
 
+test "after a failed save, every screen's last row says so, and has no word cut off" {
+  var player = Player.new((80, 20))
+  _ = player.press(each(ways_to_each_screen))
+  for columns in 80..=90 {
+    usual = copy player.resize((columns, 20))
+    var failing = copy player
+    failing.app.saving = :failed(player.app.to_save(), kept: none)
+    warned = failing.press("")
+    expect warned.lines()[..19] == usual.lines()[..19] and not usual.contains("Not saved.")
+
+    whole = " Not saved.  {usual.lines()[19].trim()}"
+    expect warned.lines()[19].trim_end()
+      == if whole.char_count() <= columns { whole } else { whole.replace("↑↓ move  ", "") }
+    expect failing.press("q").lines()[19].trim() == "Not saved.  {question}"
+  }
+}
+
+test "the help explains b and saving" {
+  var player = Player.new()
+  screen = player.press("?")
+  expect screen.contains("show your best chain") and screen.contains("are saved as you play")
+  expect unwrapped(player.press(end).replace("┃", "")).contains("until you take back its witness.")
+}
+
 const request = "Enlarge the window to at least 80 by 20."
 
 // Returns the text on the screen at the new size.
