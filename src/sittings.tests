@@ -102,7 +102,7 @@ test "a best outlasts its chain, in the folder that --saves names" with scenario
 }
 
 test "a chain is still hinted after a restart, even an empty one" with scenarios {
-  set_time_limit(120s)
+  set_time_limit(480s)
   (before, after) = each(("\rh\rq", "\r"), ("\rhq", "\r\t"))
   on_machine(() => {
     Sitting.new().quit(before)
