@@ -41,6 +41,10 @@ pub type App {
     }
   }
 
+  // A finished chain is never better than its story's best.
+  claim every story, attempt in @attempts { not attempt.beats(@bests[story]) }
+  claim @last_changed < @attempts.size
+
   // Nothing that the player does loses a best, lengthens it, or adds hints to one of the same size.
   claim every method {
     @bests.size == (old @bests).size and every story, kept in old @bests {
@@ -59,11 +63,27 @@ pub fn App.new(cemetery: Cemetery) -> App {
 
 // Starts at the menu, on the story that last changed.
 pub fn App.restore(cemetery: Cemetery, save: Save) -> App {
+  // Whatever a game saves is accepted, and brings back all of its chains, hints and bests.
+  claim every game: App {
+    if game.cemetery == cemetery and game.to_save() == save {
+      succeeds
+        and result.attempts == game.attempts
+        and result.bests == game.bests
+        and result.story == game.last_changed
+    }
+  }
+
   if save.cemetery != cemetery.number { fail Flaw.other_cemetery }
   if not (save.last_changed < save.stories.size == cemetery.challenges.size) { fail Flaw.malformed }
 
   var attempts = List<Attempt>(), bests = List<Attempt?>()
   for story, challenge in cemetery.challenges {
+    invariant every game: App {
+      if game.cemetery == cemetery and game.to_save() == save {
+        attempts == game.attempts[..story] and bests == game.bests[..story]
+      }
+    }
+
     (attempt, best) = save.stories[story].replay(challenge)
     attempts.push(attempt)
     bests.push(best)
@@ -131,6 +151,15 @@ pub fn App.has_unsaved(self) -> Bool {
         or any best in @bests { best is not none })
   }
 
+  claim if @saving is not :off {
+    result
+      == not (@saving.on_disk() is some(kept)
+        and kept.stories.size == @attempts.size
+        and every story, attempt in @attempts {
+          kept.stories[story] == Progress.of(attempt, @bests[story])
+        })
+  }
+
   if @saving is not :off { return @saving.on_disk()?.stories != @to_save().stories }
   @attempts.any(attempt => not attempt.chain.is_empty()) or @bests.any(best => best is not none)
 }
@@ -172,6 +201,7 @@ spec fn App.keeps_other_chains(self, before: App) -> Bool {
 
 pub fn App.mark(edit self) {
   claim @keeps_other_chains(old self)
+  claim @attempt().is_hinted == (old self).attempt().is_hinted
 
   // It marks the person who was selected, if the story can pass to them.
   spec person = (old self).scroll.selected()
@@ -192,7 +222,7 @@ pub fn App.mark(edit self) {
   }
 
   if @attempts[@story].mark(@scroll.selected()) {
-    if @attempt().beats(@bests[@story]) { @bests[@story] = @attempt() }
+    if @attempts[@story].beats(@bests[@story]) { @bests[@story] = @attempts[@story] }
     @last_changed = @story
     @look_through(:listeners)
   } else {
@@ -205,6 +235,7 @@ pub fn App.take_back(edit self) {
 
   spec before = (old self).attempt().chain
   claim @attempt().chain == before[..max(before.size - 1, 0)]
+  claim @attempt().is_hinted == ((old self).attempt().is_hinted and before.size != 1)
 
   person = @attempts[@story].take_back() else return
   @last_changed = @story

@@ -21,6 +21,15 @@ pub type Attempt {
   claim has_no_repeats(@chain)
   claim every index in 0..@chain.size - 1 { @chain[index].person != @challenge.target }
 
+  // Each listener heard it at the first chance, so the people alone decide the whole chain.
+  claim every index in 1..@chain.size {
+    is_first_chance(@challenge.people.value, @chain[index - 1], @chain[index])
+  }
+
+spec fn is_first_chance(people: [Life], told: Link, heard: Link) -> Bool {
+  telling.first_chance(people[told.person], told.scene.year, people[heard.person]) == heard.scene
+}
+
 pub type Hint =
   | next(Person, total: Int)  // The best chain from here goes through them, and has `total` people.
   | dead_end

@@ -40,6 +40,10 @@ pub table Flaw     | message: Str {
 }
 
 pub fn Save.decode(contents: [u8]) -> Save {
+  claim every save: Save {
+    if contents == json.encode(save).bytes { succeeds and result == save }
+  }
+
   json.decode_saved<Save>(contents) catch e {
     could_be_completed =
       contents.is_empty() or json.complete_partial(contents.utf8_lossy()) is not none
@@ -54,9 +58,24 @@ pub fn Marks.of(attempt: Attempt) -> Marks {
 pub fn Marks.replay(self, challenge: Challenge) -> Attempt {
   claim if succeeds { result.challenge == challenge and Marks.of(result) == self }
 
+  // Any chain that could have been marked is accepted, and comes back as it was.
+  claim every original: Attempt {
+    if original.challenge == challenge and Marks.of(original) == self {
+      succeeds and result == original
+    }
+  }
+
   var attempt = Attempt.new(challenge)
   if @is_hinted { attempt.note_hint() }
-  for person in @people {
+  for index, person in @people {
+    invariant attempt.challenge == challenge and attempt.is_hinted == @is_hinted
+    invariant attempt.chain.map(link => link.person) == @people[..index]
+    invariant every original: Attempt {
+      if original.challenge == challenge and Marks.of(original) == self {
+        attempt.chain == original.chain[..index]
+      }
+    }
+
     if person >= attempt.people().size or not attempt.mark(person) { fail Flaw.impossible_chain }
   }
 
@@ -69,6 +88,25 @@ pub fn Progress.of(attempt: Attempt, best: Attempt?) -> Progress {
 
 // Returns the story's chain and its best.
 pub fn Progress.replay(self, challenge: Challenge) -> (Attempt, Attempt?) {
+  claim if succeeds {
+    result.0.challenge == challenge
+      and not result.0.beats(result.1)
+      and if result.1 is some(kept) { kept.challenge == challenge and kept.is_solved() }
+  }
+
+  claim every chain: Attempt {
+    every kept: Attempt? {
+      if self == Progress.of(chain, kept)
+          and chain.challenge == challenge
+          and not chain.beats(kept)
+          and (if kept is some(finished) {
+            finished.challenge == challenge and finished.is_solved()
+          }) {
+        succeeds and result.0 == chain and result.1 == kept
+      }
+    }
+  }
+
   attempt = @chain.replay(challenge)
   var best: Attempt? = none
   if @best is some(marks) {

@@ -46,6 +46,8 @@ fn take_lock(path: Path) -> io.File {
 
 // Returns the game as it was saved, or a fresh one if there's no save.
 pub fn load(path: Path, cemetery: Cemetery) -> App {
+  claim never uses files except [files.read]
+
   var app = App.restore(cemetery, Save.decode(io.read(path))) catch e {
     match e {
       io.Error { reason: :missing, .. } => App.new(cemetery)
@@ -60,6 +62,18 @@ pub fn load(path: Path, cemetery: Cemetery) -> App {
 
 // Saves everything, if anything has changed since the last try.
 pub fn save_changes(edit app: App, path: Path) {
+  claim app.attempts == (old app).attempts and app.bests == (old app).bests
+
+  // Afterwards, the game has either been saved as it stands, or is known not to have been.
+  claim app.saving is :failed(_, _) or app.saving == :saved((old app).to_save())
+
+  // Nothing new counts as being on the disk unless writing it there has succeeded.
+  claim if app.saving.on_disk() is some(kept) and (old app).saving.on_disk() != kept {
+    any io.save(to, contents, durable) returned _ {
+      to == path and contents == json.encode(kept).bytes and durable
+    }
+  }
+
   save = app.to_save()
   if app.saving.last_tried() == save { return }
   io.save(path, json.encode(save)) catch _ {
