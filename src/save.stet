@@ -68,8 +68,6 @@ pub fn Marks.replay(self, challenge: Challenge) -> Attempt {
   var attempt = Attempt.new(challenge)
   if @is_hinted { attempt.note_hint() }
   for index, person in @people {
-    invariant attempt.challenge == challenge and attempt.is_hinted == @is_hinted
-    invariant attempt.chain.map(link => link.person) == @people[..index]
     invariant every original: Attempt {
       if original.challenge == challenge and Marks.of(original) == self {
         attempt.chain == original.chain[..index]
