@@ -41,6 +41,8 @@
 - After a failed save, q doesn't ask if I've put every chain and best back as they were last saved, and that save can still be read. A hint that isn't saved makes it ask, even on an empty chain, except with `--no-save`.
 - "Not saved." stays in front of the question about quitting. Where it leaves no room for the whole list of keys, the first of them are left out. It's never shown with `--no-save`.
 - The folder of saves is only made at the start. If it's taken away during play, saving fails until it's back.
+- Removing a running game's lock file lets a second game start. The first can't save while the second runs, and after that its next change replaces the second's save.
+- The folder of saves may be a link, but a save that's a link out of that folder is refused as unreadable.
 - With no home folder and neither option, the game refuses to start.
 - The question about quitting takes the place of the last row's list of keys. Declining puts the screen back as it was, with any hint or refusal. Even Ctrl-Z or a paste only takes the question away. A key that the terminal library can't read, such as the keypad's middle one, leaves it up.
 - In a window that's too small, the question takes the place of the request to enlarge it, and even Ctrl-Z does nothing. Either message is cut short if there's no room for all of it.

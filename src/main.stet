@@ -28,7 +28,7 @@ Options is cli.Cli {
 const time_to_stop = 5s
 
 // Takes over the terminal, runs the view until it ends, and then puts the terminal back.
-fn run_on_screen(edit app: App, save_path: Path?) -> ui.Ending {
+fn run_on_screen(edit app: App, file: SaveFile?) -> ui.Ending {
   (ending, received) = terminal.full_screen(time_to_stop, screen => with ScreenIo = screen.io() {
     ui.run(
       edit app,
@@ -37,7 +37,7 @@ fn run_on_screen(edit app: App, save_path: Path?) -> ui.Ending {
         with ui.View = edit provider { view.show(edit draft) }
 
         // The view runs once more after a key, so a change is only painted when this has ended.
-        if save_path is some(path) { save_file.save_changes(edit draft, path) }
+        if file is some(opened) { opened.save_changes(edit draft) }
       },
     )
   })
@@ -48,8 +48,8 @@ fn run_on_screen(edit app: App, save_path: Path?) -> ui.Ending {
 }
 
 // Returns the exit status.
-fn play(take app: App, save_path: Path?) -> u8 {
-  ending = run_on_screen(edit app, save_path) catch e {
+fn play(take app: App, file: SaveFile?) -> u8 {
+  ending = run_on_screen(edit app, file) catch e {
     return io.report(1, "within-living-memory: can't use the terminal: {e}")
   }
 
@@ -68,7 +68,8 @@ fn home_folder() -> Path {
 
 fn play_with_saving(options: Options) -> u8 {
   file = SaveFile.open(options.saves?.path() else home_folder(), options.cemetery)
-  play(save_file.load(file.path, Cemetery.new(options.cemetery)), file.path)
+  app = save_file.load(file.path, Cemetery.new(options.cemetery))
+  play(app, take file)
 }
 
 pub fn main() -> u8 {

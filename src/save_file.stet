@@ -6,7 +6,7 @@ import ./cemetery { Cemetery }
 import ./save { Flaw, Save }
 
 // No other game can open the same save until this is dropped, or its process ends.
-pub type SaveFile { pub readonly path: Path, _lock: io.File }
+pub type SaveFile { pub readonly path: Path, lock_path: Path, lock: io.File }
 
 // Why the game can't start with this save.
 pub data Refusal { reason: Text }
@@ -18,7 +18,8 @@ pub fn SaveFile.open(folder: Path, number: u32) -> SaveFile {
 
   // The lock has a file of its own, since each save puts a new file at `path`.
   path: Path = "{folder}/cemetery-{number}.json"
-  lock = take_lock("{folder}/.cemetery-{number}.lock") catch e {
+  lock_path: Path = "{folder}/.cemetery-{number}.lock"
+  lock = take_lock(lock_path) catch e {
     problem = if e.reason is :busy {
       "is in use by another running game"
     } else {
@@ -28,7 +29,7 @@ pub fn SaveFile.open(folder: Path, number: u32) -> SaveFile {
     fail Refusal { reason: "the save {path} {problem}" }
   }
 
-  SaveFile { path, _lock: lock }
+  SaveFile { path, lock_path, lock }
 }
 
 // A disk that can't be written for now is no reason to refuse a save that's already on it.
@@ -61,7 +62,7 @@ pub fn load(path: Path, cemetery: Cemetery) -> App {
 }
 
 // Saves everything, if anything has changed since the last try.
-pub fn save_changes(edit app: App, path: Path) {
+pub fn SaveFile.save_changes(self, edit app: App) {
   claim app.attempts == (old app).attempts and app.bests == (old app).bests
 
   // Afterwards, the game has either been saved as it stands, or is known not to have been.
@@ -70,18 +71,25 @@ pub fn save_changes(edit app: App, path: Path) {
   // Nothing new counts as being on the disk unless writing it there has succeeded.
   claim if app.saving.on_disk() is some(kept) and (old app).saving.on_disk() != kept {
     any io.save(to, contents, durable) returned _ {
-      to == path and contents == json.encode(kept).bytes and durable
+      to == @path and contents == json.encode(kept).bytes and durable
     }
   }
 
   save = app.to_save()
   if app.saving.last_tried() == save { return }
-  io.save(path, json.encode(save)) catch _ {
+  @write(save) catch _ {
     // A write can fail after it has replaced the old save, or because that has been taken away.
-    found: Save? = load(path, app.cemetery).to_save() catch _ { none }
+    found: Save? = load(@path, app.cemetery).to_save() catch _ { none }
     app.saving = :failed(save, kept: if found == app.saving.on_disk() { found } else { none })
     return
   }
 
   app.saving = :saved(save)
+}
+
+fn SaveFile.write(self, save: Save) {
+  // If someone has removed the lock's file, another game may have started on this save.
+  has_lock = io.stat(@lock_path) is some(found) and found.is_same_file(@lock.stat())
+  _new_lock: io.File? = if has_lock { none } else { take_lock(@lock_path) }
+  io.save(@path, json.encode(save))
 }

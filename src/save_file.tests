@@ -2,45 +2,46 @@ import system { FakeDisk }
 
 with Fs, Disk, FileInfo, FileControl = FakeDisk.new()
 
-const path: Path = "cemetery-1.json"
-
-fn mark_one(edit app: App) {
+fn mark_one(edit app: App, file: SaveFile) {
   app.ask_for_hint()
   app.mark()
-  save_changes(edit app, path)
+  file.save_changes(edit app)
 }
 
 // Starts again with no save, and marks one person.
-fn begin(cemetery: Cemetery) -> App {
-  io.remove(path)
-  var app = load(path, cemetery)
-  mark_one(edit app)
+fn begin(cemetery: Cemetery, file: SaveFile) -> App {
+  io.remove(file.path)
+  var app = load(file.path, cemetery)
+  mark_one(edit app, file)
   expect not app.has_unsaved()
   app
 }
 
 test "nothing is written until something changes, even after a failure" {
-  var app = load(path, Cemetery.new(1))
+  file = SaveFile.open("saves", 1)
+  after_opening = Fs.changes_tried
+  var app = load(file.path, Cemetery.new(1))
   app.open_story()
-  save_changes(edit app, path)
-  expect Fs.changes_tried == 0
+  file.save_changes(edit app)
+  expect Fs.changes_tried == after_opening
 
   Fs.free_bytes = 0
-  mark_one(edit app)
+  mark_one(edit app, file)
   tried = Fs.changes_tried
-  save_changes(edit app, path)
-  expect tried > 0 and Fs.changes_tried == tried
+  file.save_changes(edit app)
+  expect tried > after_opening and Fs.changes_tried == tried
 }
 
 test "whichever step of a save fails, nothing counts as saved unless the next start would have it" {
   cemetery = Cemetery.new(1)
+  file = SaveFile.open("saves", 1)
   var spared = 0, replaced = 0
   for step in 0..10 {
-    var app = begin(cemetery)
+    var app = begin(cemetery, file)
     Fs.failing_changes = [step]
-    mark_one(edit app)
+    mark_one(edit app, file)
     Fs.failing_changes = []
-    is_replaced = load(path, cemetery).attempts == app.attempts
+    is_replaced = load(file.path, cemetery).attempts == app.attempts
     if app.saving is :saved(_) {
       expect is_replaced and not app.has_unsaved()
       continue
@@ -50,7 +51,7 @@ test "whichever step of a save fails, nothing counts as saved unless the next st
     expect app.has_unsaved()
     Fs.free_bytes = 0
     app.take_back()
-    save_changes(edit app, path)
+    file.save_changes(edit app)
     Fs.free_bytes = 1_000_000
     expect app.saving is :failed(_, _) and app.has_unsaved() == is_replaced
     if is_replaced { replaced += 1 } else { spared += 1 }
@@ -64,12 +65,13 @@ test "a power cut at any step of a save leaves the old save or the new one, whol
   var sizes = Set<Int>()
   for step in 0..10 {
     for way_to_lose in 0..10 {
-      var app = begin(cemetery)
+      file = SaveFile.open("saves", 1)
+      var app = begin(cemetery, file)
       before = app.to_save()
       Disk.power_loss_after = step
-      mark_one(edit app)
+      mark_one(edit app, file)
       Disk.restart(way_to_lose)
-      found = load(path, cemetery).to_save()
+      found = load(file.path, cemetery).to_save()
       expect found == app.to_save() or (found == before and app.saving is :failed(_, _))
       sizes.add(found.stories[0].chain.people.size)
     }

@@ -259,3 +259,18 @@ test "a folder that has become read-only can still be played, by one game" with 
     check_refusal("42", "the save {folder}/cemetery-42.json can't be locked: access is denied")
   })
 }
+
+test "a game whose lock was removed goes on saving, but not over another running game"
+    with scenarios {
+  set_time_limit(120s)
+  on_machine(() => {
+    var first = Sitting.new()
+    scenarios.remove_file("{folder}/.cemetery-1.lock")
+    expect not first.press("\rh\r").contains("Not saved.")
+
+    var second = Sitting.new()
+    expect second.press("\rh\r").contains("2 marked")
+    before = read_file(save)
+    expect first.press("u").contains("Not saved.") and read_file(save) == before
+  })
+}
