@@ -23,8 +23,10 @@ A teller and a listener have to share a home, a school or a trade in the same ye
 ## Running it
 
     stet build
-    tmp/main        # cemetery number 1
-    tmp/main 42     # the same stories, among different lives
+    tmp/main                  # cemetery number 1
+    tmp/main 42               # the same stories, among different lives
+    tmp/main --saves FOLDER   # keep the saves there
+    tmp/main --no-save        # read and write nothing
 
 It needs a window of at least 80 columns by 20 rows. A smaller one only asks to be enlarged, and takes no keys but those for quitting, while the game waits where it was. From 120 columns, memorials also have families and epitaphs.
 
@@ -38,8 +40,19 @@ It needs a window of at least 80 columns by 20 rows. A smaller one only asks to 
 | 1 to 8 | show everyone who was at that place on the memorial |
 | c, t | go to the end of your chain, or to the target |
 | h, m, ?, q | hint, menu of stories, help, quit |
+| b | on the menu, show that story's best chain and its journey |
 
-Nothing is saved. So if any story has anyone marked, q asks first: y or Y quits, and any other key only takes the question away. Ctrl-C always ends the game at once, with status 130.
+### Bests and hints
+
+Each story keeps its best: your finished chain with the fewest people. A tie only replaces it if the old one had hints and the new one has none. A chain is hinted from when you press h until you take back its witness. The menu says "★ done in 3" for a shortest chain without hints, "3 with hints" for one with them, and otherwise "done in 4, not 3".
+
+### Saving and quitting
+
+Every change to a chain or a best is saved at once, and the game opens on the story that last changed. Each cemetery has its own save, such as cemetery-1.json, in ~/.within-living-memory or the folder that `--saves` names. To start a cemetery afresh, quit and delete that file.
+
+The game refuses to start, says why and ends with status 1 if it can't make the folder, if the save is damaged, another cemetery's, or can't be read or locked, or if another running game is using it. The save is left as it was. If saving fails during play, the last row begins "Not saved.", and each later change tries again.
+
+If some chain or best isn't saved as it stands, q asks first. With `--no-save`, that's whenever there's anyone marked or any best. Then y or Y quits, and any other key only takes the question away. Ctrl-C always ends the game at once, with status 130.
 
 ## What's proved
 
@@ -64,10 +77,20 @@ These hold for any cemetery. The rule that they're judged by is written out in s
 - The ☆ clue is given to exactly those who, aged eight or more, shared a place with the target when the target was at least seven. Whoever tells the target in a solution has it. The list of possible tellers has just those people and the target.
 - A stay counts as shared with the teller (●) or the target (☆) exactly when that other person was at its place in one of its years.
 
+**Bests**
+- A best keeps the same rules as your chain, and reaches its story's target. Nothing that you do loses one, lengthens it, or swaps it for a hinted one of the same size.
+- A mark replaces the best exactly when it finishes a chain that beats it. Taking people back never does.
+- Asking for a hint makes an unfinished chain hinted. Marking leaves that as it is, and taking someone back clears it only if they're the witness.
+
+**Saves**
+- Whatever a save contains, every chain and best that's read from it keeps the rules above. Reading it writes nothing.
+- What a game saves is accepted when it's read back, with the same people, years, hints and bests.
+- A change only counts as saved once writing it has succeeded. That the screen waits for this, and says "Not saved." otherwise, is only tested.
+
 **Quitting and small windows**
 
 These are about src/keys.stet, which sees each key before the screen does.
-- With anyone marked in any story, q asks the question, and it quits only if the next key is y or Y. With nobody marked, q quits at once.
+- With saving on, q asks the question unless every chain and best matches the save that the game knows to be on disk. With it off, q asks if there's anyone marked or any best. It then quits only if the next key is y or Y. Otherwise q quits at once.
 - Asking and declining change nothing else in the game, and the screen doesn't get those keys. The same goes for keys in a window that's too small.
 - Ctrl-C is always let through. That it then ends the game is only tested.
 
@@ -91,5 +114,7 @@ That nobody has a stay before their birth or after their death is checked whenev
 - **Where the bars, ■, ◆, ● and ☆ are drawn,** on hand-made lives.
 - **The words** of hints, refusals and the journey, and the reason why someone isn't a witness. The search, the hints and the refusals are also compared with a slow model, src/model.tests, in random cemeteries of six or seven lives. A journey's names, and the years that it ends with, are checked in such cemeteries too.
 - **The keys,** including that every story can be played to its end in four cemeteries, that the scroll is narrowed again after each mark, and that PgUp and PgDn skip no bar or memorial.
-- **Quitting,** with each ASCII key and the keys that move, on every kind of screen: that no single one but Ctrl-C ends a game with someone marked, and that declining puts the screen back. So are the exit statuses.
+- **Quitting,** with each ASCII key and the keys that move, on every kind of screen: that no single one but Ctrl-C ends a game with an unsaved chain or best, and that declining puts the screen back. So are the exit statuses.
+- **Saving,** on a simulated machine: restarts after q, Ctrl-C, a kill and a power cut, the story that the game opens on, each refusal, two games at once, and a disk error or a power cut at each step of a save. The built game is also killed and restarted.
+- **How bests are shown:** the menu's rows, b, and the labels of an ending.
 - **Resizing:** that every size up to 125 by 36 either shows a bar and eight stays in full or asks to be enlarged, and that every kind of screen comes back from a small window as it was.
