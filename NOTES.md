@@ -1,7 +1,7 @@
 # Notes
 
 ## Open questions
-- Should the game start if it can't open a save's lock file for writing, as on a read-only disk, or in a read-only folder where that cemetery has never been played? It then can't keep a second game out, so for now it refuses, and says that the save can't be locked. If the disk is only full, or only the folder has become read-only, a cemetery that has been played there starts.
+- What should x do if the others couldn't pass the story on without that person? The next one may not be a witness, may never have met the one before, or may hear it too late to tell someone further on. Dropping would break rule 1 or 2, and removing more people would break rule 13. So for now x refuses, changes nothing, and names the first person who would no longer learn the story.
 
 ## Rules that must always hold
 1. A story passes only between two people who were at the same place in the same year.
@@ -16,6 +16,9 @@
 10. With saving on, a change that the game has shown without "Not saved." is there at the next start, however the game ended. Being killed while saving leaves the old save or the new one, whole.
 11. Whatever a save contains, every chain that the game shows keeps the rules of telling. A save that's refused is left as it was.
 12. A best always reaches its target, and nothing that I press makes it worse.
+13. x never adds or reorders anyone, and removes nobody but the selected person.
+14. c changes no chain, and neither c nor x changes a best or another story.
+15. The game refuses to start if it can't lock the save, as on a read-only disk, or in a read-only folder where that cemetery has never been played. `--no-save` still plays there.
 
 ## Other rules
 - A story is passed on only in a later year than it was learned, to someone who is at least seven. An age is the year less the year of birth, and a witness has to be seven too.
@@ -23,7 +26,10 @@
 - The four centuries run to the last death in the chain, so the target may hear the story well before they're over.
 - Only a shared surname stops a marriage, so now and then someone marries their niece or nephew. It matters more that a cemetery's number keeps its lives.
 - A stay includes its first and last years. A witness is anyone old enough who had a stay at the event's place that year, and any of them may begin a chain.
-- Nobody can be in a chain twice, and people are taken back only from its end.
+- Nobody can be in a chain twice. u takes people back from its end, and x drops one from anywhere in an unfinished chain.
+- After a drop the others may hear the story sooner or later than they did, and the scroll shows everyone, with the dropped person still selected. x on the last person is u in every way, so on the only person it clears the hint.
+- Where x does nothing, it still takes a hint or a refusal off the screen, as any key does.
+- c steps back through the chain from someone who's in it, and round from the first to the last. From anyone else it goes to the last, or to the eldest witness if nobody is marked. It widens the scroll only if that person is hidden.
 - A chain is finished as soon as the target is marked.
 - A target is the one person who stayed at a closing trade after everyone else had left.
 - In every cemetery, the shortest chain for the Great Flood has three people, as in the spec's question.
@@ -33,13 +39,15 @@
 - A story stays within living memory until the last person in its chain dies, who may not be the target.
 - A journey names someone in full throughout if anyone else in it has their given name.
 - Alt and a key counts as Esc and then that key.
-- Hints are free. One selects the next person on a best way on that has nobody twice, and never marks anyone. Any of several equally good people will do. At a dead end, it selects the end of the chain.
+- Hints are free. One selects the next person on a best way on that has nobody twice, and never marks anyone. Any of several equally good people will do. At a dead end, it selects the end of the chain. A hint only looks at who could be marked next, so a drop counts as stepping back.
 - The ☆ beside a name doesn't depend on your chain, so that person may not be able to learn the story in time. The ● and ☆ beside a stay count any year together, at any age.
-- A story changes when someone is marked or taken back, or when its chain becomes hinted. A refused mark, a second hint and u on an empty chain change nothing, so an empty chain stays hinted after u.
+- A story changes when someone is marked, dropped or taken back, or when its chain becomes hinted. A refused mark or drop, a second hint and u on an empty chain change nothing, so an empty chain stays hinted after u.
 - An ending draws one chain if mine has the same people as the shortest, in the same order.
 - If a save has a finished chain that beats its best, which only an edited one can, that chain becomes the best.
 - After a failed save, q doesn't ask if I've put every chain and best back as they were last saved, and that save can still be read. A hint that isn't saved makes it ask, even on an empty chain, except with `--no-save`.
-- "Not saved." stays in front of the question about quitting. Where it leaves no room for the whole list of keys, the first of them are left out. It's never shown with `--no-save`.
+- "Not saved." stays in front of the question about quitting. It's never shown with `--no-save`.
+- Where there's no room for the whole list of keys, the first of them are left out. At 80 columns the scroll loses "↑↓ move", and after "Not saved." it loses "+- zoom" too.
+- If the disk is only full, or only the folder has become read-only, a cemetery that has been played there still starts.
 - The folder of saves is only made at the start. If it's taken away during play, saving fails until it's back.
 - Removing a running game's lock file lets a second game start. The first can't save while the second runs, and after that its next change replaces the second's save.
 - The folder of saves may be a link, but a save that's a link out of that folder is refused as unreadable.
