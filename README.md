@@ -38,7 +38,8 @@ It needs a window of at least 80 columns by 20 rows. A smaller one only asks to 
 | Enter, u | mark this person, or take the last one back |
 | Tab, Esc | show only possible listeners or those who met the target, or everyone again |
 | 1 to 8 | show everyone who was at that place on the memorial |
-| c, t | go to the end of your chain, or to the target |
+| c | go to the end of your chain, or from someone in it to the one before, and round from the first to the last |
+| t | go to the target |
 | h, m, ?, q | hint, menu of stories, help, quit |
 | b | on the menu, show that story's best chain and its journey |
 

@@ -188,8 +188,17 @@ fn App.go_to(edit self, person: Person) {
 pub fn App.go_to_target(edit self) { @go_to(@attempt().challenge.target) }
 
 // Selects the last person in the chain, or the eldest witness if it's empty.
-pub fn App.go_to_teller(edit self) {
+fn App.go_to_teller(edit self) {
   @go_to(@attempt().chain.last()?.person else Lens.listeners.rows(@attempt())[0])
+}
+
+// Selects whoever is before the selected person in the chain. If nobody is, it goes to the teller.
+pub fn App.go_to_previous(edit self) {
+  if @attempt().position_of(@scroll.selected()) is some(position) and position > 0 {
+    @go_to(@attempt().chain[position - 1].person)
+  } else {
+    @go_to_teller()
+  }
 }
 
 // Every story but the current one has the chain that it had `before`.

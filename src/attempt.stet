@@ -44,6 +44,10 @@ pub fn Attempt.link_of(self, person: Person) -> Link? {
   @chain.first_where(link => link.person == person)
 }
 
+pub fn Attempt.position_of(self, person: Person) -> Size? {
+  @chain.find_where(link => link.person == person)
+}
+
 pub fn Attempt.is_solved(self) -> Bool {
   claim result == ends_with(@chain, @challenge.target)
 

@@ -11,7 +11,7 @@ const keys = [
   ("Tab", "show only possible listeners, then those who met the target"),
   ("1 to 8", "show everyone who was at that place on this memorial"),
   ("Esc", "show everyone again"),
-  ("c  t", "go to the end of your chain, or to the target"),
+  ("c  t", "go to your chain's end and then back along it, or to the target"),
   ("h", "ask for a hint"),
   ("m  q", "go to the menu of stories, or quit"),
   ("b", "on the menu, show your best chain for that story"),

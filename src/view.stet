@@ -143,7 +143,7 @@ fn scroll_screen(edit app: App) {
 
   if ui.is_pressed(:char('h')) { app.ask_for_hint() }
   if ui.is_pressed(:char('t')) { app.go_to_target() }
-  if ui.is_pressed(:char('c')) { app.go_to_teller() }
+  if ui.is_pressed(:char('c')) { app.go_to_previous() }
 }
 
 fn lens_line(app: App) {

@@ -343,6 +343,7 @@ test "it's a dead end if the only listeners are already in the chain" {
     "Sophia Crowford 1790–1871",
   ])
   expect player.press("h").contains("This is a dead end. Press u to take the last person back.")
+  expect player.selected().name() == "Sophia Crowford"
 }
 
 test "a chain is hinted from h until its witness is taken back" {
@@ -472,6 +473,45 @@ test "a tie takes the place of a hinted best only if it has no hints itself" {
   _ = player.finish_with([matthew, ernest])
   expect player.flood_row() == "★ done in 3"
   expect player.press("mb" + end).contains("Matthew told Ernest Oakhurst")
+}
+
+// Returns who is selected after the keys.
+fn Player.reach(edit self, keys: Str) -> Text {
+  _ = @press(keys)
+  @selected().given_name
+}
+
+test "c steps back through the chain and round to its end, which is where it goes from outside" {
+  var player = Player.new()
+  player.mark_named([matthew, ernest, nora])
+  before = player.app.to_save()
+  for name in ["Ernest", "Matthew", "Nora"] { expect player.reach("c") == name }
+  expect player.reach("tc") == "Nora" and player.app.to_save() == before
+}
+
+test "c finds the eldest witness if nobody is marked, and stays on a chain of one" {
+  var player = Player.new()
+  eldest = player.app.scroll.selected()
+  for keys in ["tc", "c"] {
+    _ = player.press(keys)
+    expect player.app.scroll.selected() == eldest
+  }
+
+  player.mark_named([matthew])
+  expect player.reach("c") == "Matthew" and player.app.lens is :listeners
+}
+
+test "c widens the scroll only if the person that it selects is hidden" {
+  var player = Player.new()
+  player.mark_named([matthew, ernest, nora])
+  expect player.reach("\tc") == "Ernest" and player.app.lens is :met_target
+  expect player.reach("c") == "Matthew" and player.app.lens is :everyone
+}
+
+test "opening a story goes to the end of its chain, whoever in it was selected" {
+  var player = Player.new()
+  player.mark_named([matthew, ernest, nora])
+  expect player.reach(each("m\r", "cm\r", "ccm\r")) == "Nora"
 }
 
 test "the help covers the game until it's closed" {
