@@ -34,6 +34,9 @@ pub type Hint =
   | next(Person, total: Int)  // The best chain from here goes through them, and has `total` people.
   | dead_end
 
+// Where a chain would break. With no teller, the listener would be first, and isn't a witness.
+pub data Gap { teller: Person?, listener: Person }
+
 pub fn Attempt.new(challenge: Challenge) -> Attempt { Attempt { challenge } }
 
 pub fn Attempt.people(self) -> [Life] { @challenge.people.value }
@@ -126,6 +129,22 @@ pub fn Attempt.take_back(edit self) -> Person? {
 
   if @chain.size == 1 { @is_hinted = false }
   @chain.pop()?.person
+}
+
+// Marks everyone else again, since they may now hear the story sooner, later or never.
+// It fails at the first who would never hear it.
+pub fn Attempt.without(self, position: Size) -> Attempt {
+  require position < @chain.size
+
+  others = @chain[..position] + @chain[position + 1..]
+  var rest = Attempt { challenge: @challenge, is_hinted: @is_hinted }
+  for link in others {
+    if not rest.mark(link.person) {
+      fail Gap { teller: rest.chain.last()?.person, listener: link.person }
+    }
+  }
+
+  rest
 }
 
 pub fn Attempt.note_hint(edit self) { @is_hinted = true }

@@ -31,6 +31,61 @@ test "people are taken back from the end" {
   expect attempt.take_back() == 2 and attempt.take_back() == 0 and attempt.take_back() is none
 }
 
+test "without one person, the others hear the story at their first chance" {
+  expect after_marking([0, 1, 2]).without(1) == after_marking([0, 2])
+  expect after_marking([0, 1, 2]).without(1).chain[1].scene.year == 1745
+}
+
+test "the story may have no way past someone who's left out" {
+  attempt = after_marking([0, 1, 2, 4])
+  expect attempt.without(0) fails Gap { teller: none, listener: 1 }
+  expect attempt.without(2) fails Gap { teller: some(1), listener: 4 }
+}
+
+test "the gap may be further on, if someone now hears the story too late" {
+  people = [
+    life(1700, [(0, 1700, 1710), (4, 1740, 1740), (2, 1750, 1750)]),
+    life(1701, [(0, 1701, 1710), (1, 1711, 1711)]),
+    life(1701, [(1, 1711, 1711), (3, 1720, 1720), (4, 1740, 1740)]),
+    life(1702, [(3, 1720, 1720)]),
+    life(1730, [(2, 1750, 1800)]),
+  ]
+  expect samples.attempt_among(people, [0, 1, 2]).without(1).chain[1].scene.year == 1740
+  expect samples.attempt_among(people, [0, 1, 2, 3]).without(1) fails Gap {
+    teller: some(2),
+    listener: 3,
+  }
+}
+
+// Returns whether the others can do without the person at that position.
+fn check_without(attempt: Attempt, position: Size) -> Bool {
+  others = marked(attempt).filter(person => person != attempt.chain[position].person)
+  years = model.years_learned(attempt.people(), others)
+  rest = attempt.without(position) catch gap {
+    expect gap.listener == others[years.size] and gap.teller == others.get(years.size - 1)
+    return false
+  }
+
+  expect marked(rest) == others and rest.chain.map(link => Int(link.scene.year)) == years
+  expect rest.is_hinted == attempt.is_hinted
+  true
+}
+
+test "leaving anyone out of any chain in some hamlets goes as the model says" {
+  set_time_limit(120s)
+  var outcomes = List<Bool>()
+  for seed in 0..200 {
+    for attempt in take samples.hamlet_attempts(u32(seed)) {
+      var start = attempt
+      if seed % 2 == 0 { start.note_hint() }
+      for position in 0..start.chain.size - 1 { outcomes.push(check_without(start, position)) }
+    }
+  }
+
+  expect outcomes.count(is_spare => is_spare) >= 100
+  expect outcomes.count(is_spare => not is_spare) >= 100
+}
+
 test "a hint gives the best next person, or says that the chain is a dead end" {
   expect after_marking([]).hint() == :next(0, 3)
   expect after_marking([0]).hint() == :next(2, 3)

@@ -33,3 +33,19 @@ pub fn fewest_people(people: [Life], told: [Person], learned: Int, target: Perso
 
   sizes.min()
 }
+
+// The year in which each person in `order` learns the story of 1707, as far as it gets.
+pub fn years_learned(people: [Life], order: [Person]) -> List<Int> {
+  first = order.first() else return []
+  if people[first].born > 1700 or not is_there(people[first], 0, 1707) { return [] }
+
+  var years: List<Int> = [1707]
+  for index in 1..order.size {
+    (teller, listener) = (people[order[index - 1]], people[order[index]])
+    chances = years_together(teller, listener)
+      .filter(year => year > years[index - 1] and year - listener.born >= 7)
+    years.push(chances.min() else break)
+  }
+
+  years
+}
