@@ -1,5 +1,5 @@
 // What the game tells the player about their task, and about the person they've selected.
-import ./attempt { Attempt, Hint }
+import ./attempt { Attempt, Gap, Hint }
 import ./challenge { Challenge }
 import ./lives { Life, Person }
 import ./places { site }
@@ -50,6 +50,17 @@ fn no_listener(teller: Life, link: Link, listener: Life) -> Text {
     :before_learning(last) => "Last met {name} in {last.year}, but {teller.sex.they} can only tell it after {link.scene.year}."
     :too_young(last) => "Last met {name} in {last.year}, but at {last.year - listener.born} was too young to remember."
   }
+}
+
+pub fn why_needed(attempt: Attempt, person: Person, gap: Gap) -> Text {
+  listener = attempt.life(gap.listener).given_name
+  reason = if gap.teller is some(teller) {
+    "{attempt.life(teller).given_name} couldn't then tell {listener}"
+  } else {
+    "{listener} would be first, and isn't a witness"
+  }
+
+  "Can't drop {attempt.life(person).given_name}, since {reason}."
 }
 
 // A clue to the end of the chain: this person could tell the target, if they knew in time.

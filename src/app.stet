@@ -1,5 +1,5 @@
 // The state of the game, and what the player can do to it. This knows nothing about the terminal.
-import ./attempt { Attempt, Hint }
+import ./attempt { Attempt, Gap, Hint }
 import ./cemetery { Cemetery }
 import ./inscription
 import ./lens { Lens }
@@ -9,7 +9,7 @@ import ./scroll { Scroll }
 import ./telling { Link }
 
 // A reply to the last key, which is shown until the screen gets another.
-pub type Notice = refused | hint(Hint)
+pub type Notice = refused | cannot_drop(Gap) | hint(Hint)
 
 pub type App {
   pub readonly cemetery: Cemetery,
@@ -251,6 +251,24 @@ pub fn App.take_back(edit self) {
   @tells_shortest = false
   @look_through(:listeners)
   @go_to(person)
+}
+
+// Drops the selected person from an unfinished chain, unless the others need them.
+pub fn App.drop_selected(edit self) {
+  if @attempt().is_solved() { return }
+  position = @attempt().position_of(@scroll.selected()) else return
+  if position == @attempt().chain.size - 1 {
+    @take_back()
+    return
+  }
+
+  @attempts[@story] = @attempt().without(position) catch gap {
+    @notice = :cannot_drop(gap)
+    return
+  }
+
+  @last_changed = @story
+  @look_through(:everyone)
 }
 
 pub fn App.ask_for_hint(edit self) {

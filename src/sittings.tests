@@ -202,7 +202,7 @@ fn sitting_that_failed(fault: scenarios.DiskFault) -> Sitting {
   screen = sitting.tell("Ernest Oakhurst")
   expect screen.contains("Matthew 1852 → Ernest 1903 → ?")
   expect screen.lines()[23].trim()
-    == "Not saved.  +- zoom  Tab narrow  Enter mark  u undo  h hint  m menu  ? help"
+    == "Not saved.  Tab narrow  Enter mark  u undo  x drop  h hint  m menu  ? help"
   expect sitting.press("q").contains(question)
   sitting
 }

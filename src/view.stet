@@ -132,9 +132,10 @@ fn scroll_screen(edit app: App) {
   })
 
   status_line(app)
-  key_line(app, "↑↓ move  +- zoom  Tab narrow  Enter mark  u undo  h hint  m menu  ? help")
+  key_line(app, "↑↓ move  +- zoom  Tab narrow  Enter mark  u undo  x drop  h hint  m menu  ? help")
   if ui.is_pressed(:enter) { app.mark() }
   if is_undo_pressed() { app.take_back() }
+  if ui.is_pressed(:char('x')) { app.drop_selected() }
   if ui.is_pressed(:tab) { app.look_through(app.lens.next()) }
   if ui.is_pressed(:escape) { app.look_through(:everyone) }
   for index, digit in "12345678".char_list() {
@@ -170,6 +171,8 @@ fn status_line(app: App) {
   verdict = advice.verdict(app.attempt(), person)
   match app.notice {
     some(:refused) => ui.label(" ✗ {verdict}", style: ink.refusal)
+    some(:cannot_drop(gap)) =>
+      ui.label(" ✗ {advice.why_needed(app.attempt(), person, gap)}", style: ink.refusal)
     some(:hint(hint)) => ui.label(" ? {advice.hint_text(app.attempt(), hint)}", style: ink.target)
     none if app.attempt().chance_for(person) is not none =>
       ui.label(" ▸ {verdict}", style: ink.story)

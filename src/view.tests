@@ -337,11 +337,7 @@ test "a hint shows the way on, even if going back through the chain would be sho
 
 test "it's a dead end if the only listeners are already in the chain" {
   var player = Player.new()
-  player.mark_named([
-    "Thomas Langwell 1841–1897",
-    "Reuben Goldwell 1796–1882",
-    "Sophia Crowford 1790–1871",
-  ])
+  player.mark_named([thomas, "Reuben Goldwell 1796–1882", "Sophia Crowford 1790–1871"])
   expect player.press("h").contains("This is a dead end. Press u to take the last person back.")
   expect player.selected().name() == "Sophia Crowford"
 }
@@ -366,6 +362,7 @@ test "a chain is hinted from h until its witness is taken back" {
   }
 }
 
+const thomas = "Thomas Langwell 1841–1897"
 const matthew = "Matthew Dunwood 1843–1918"
 const harold = "Harold Penhurst 1883–1972"
 const ernest = "Ernest Oakhurst 1896–1969"
@@ -514,6 +511,94 @@ test "opening a story goes to the end of its chain, whoever in it was selected" 
   expect player.reach(each("m\r", "cm\r", "ccm\r")) == "Nora"
 }
 
+// Presses x on someone, and leaves the scroll narrowed if they're on it.
+fn Player.drop_named(edit self, name: Str) -> Text {
+  @select_named(name)
+  if not name.starts_with(@selected().name()) {
+    _ = @press("\x1b")
+    @select_named(name)
+  }
+
+  @press("x")
+}
+
+test "x drops the selected person, who stays selected among everyone" {
+  var player = Player.new()
+  player.mark_named([matthew, ernest, nora])
+  screen = player.press(each("ccctcc", "\tc") + "x")
+  expect screen.contains(" Matthew 1852 → Nora 1904 → ?") and screen.contains("2 marked")
+  expect screen.contains("Everyone") and player.app.scroll.rows.size == player.app.people().size
+  expect player.selected().name() == "Ernest Oakhurst"
+
+  before = copy player.app
+  expect player.press("x") == screen and player.app == before
+}
+
+test "after a drop, the others hear the story at their first chance" {
+  var player = Player.new()
+  player.mark_named([matthew, nora, ernest, harold])
+  expect player.press("").contains(" Matthew 1852 → Nora 1904 → Ernest 1905 → Harold 1917 → ?")
+  expect player.drop_named(nora).contains(" Matthew 1852 → Ernest 1903 → Harold 1917 → ?")
+  expect player.drop_named(ernest).contains(" Matthew 1852 → Harold 1890 → ?")
+  expect player.press("t\r" + end).contains("1962, ") and player.flood_row() == "★ done in 3"
+}
+
+test "a hinted chain stays hinted when its first person is dropped" {
+  var player = Player.new()
+  _ = player.press("h")
+  player.mark_named([thomas, matthew, nora])
+  expect player.press("").contains(" Thomas 1852 → Matthew 1853 → Nora 1904 → ?")
+  expect player.drop_named(thomas).contains(" Matthew 1852 → Nora 1904 → ?")
+  _ = player.press("t\r")
+  expect player.flood_row() == "3 with hints"
+}
+
+test "on the last person, x does what u does, and so on the only one it forgets a hint" {
+  var player = Player.new()
+  _ = player.press("h\r")
+  var undoing = copy player
+  expect player.press("x") == undoing.press("u") and player.app == undoing.app
+
+  player.mark_named([matthew, nora])
+  undoing = copy player
+  expect player.press("x") == undoing.press("u") and player.app == undoing.app
+
+  _ = player.finish_with([nora])
+  expect player.flood_row() == "★ done in 3"
+}
+
+test "x refuses to break the chain, says where it would break, and changes nothing" {
+  var player = Player.new()
+  player.mark_named([thomas, matthew, nora, ernest])
+
+  // Another story is the last to have changed, and the scroll is narrowed.
+  _ = player.press("m{down}\r\rm{up}\rcc1")
+  before = copy player.app
+  expect player.press("x").contains("✗ Can't drop Matthew, since Thomas couldn't then tell Nora.")
+  expect not player.press(" ").contains("✗") and player.app == before
+
+  _ = player.drop_named(thomas)
+  expect player.app.to_save().last_changed == 0
+  expect player.drop_named(matthew)
+    .contains("✗ Can't drop Matthew, since Nora would be first, and isn't a witness.")
+  expect player.marked() == ["Matthew Dunwood", "Nora Kestwell", "Ernest Oakhurst"]
+}
+
+test "x does nothing on the menu, the help, an ending or a best, or to someone who isn't marked" {
+  var player = Player.new()
+  _ = player.finish_with([matthew, ernest, nora])
+  screen = player.press(each("", "uccm", "ucc?", "uccmb", "ucct\r", "ut", "uuuu"))
+  before = copy player.app
+  expect player.press("x") == screen and player.app == before
+}
+
+test "the scroll lists x after u, and its first keys make way" {
+  var player = Player.new()
+  listed = "+- zoom  Tab narrow  Enter mark  u undo  x drop  h hint  m menu  ? help"
+  expect player.press("").lines()[23].trim() == listed
+  expect player.resize((81, 24)).lines()[23].trim() == "↑↓ move  {listed}"
+}
+
 test "the help covers the game until it's closed" {
   var player = Player.new()
   expect player.press("?").contains("Reading the scroll")
@@ -566,8 +651,9 @@ const ways_to_each_screen = [
   "\r",
   "\r+" + down,
   "\r-",
-  "h\rh",   // a hint
-  "\rt\r",  // a refusal
+  "h\rh",      // a hint
+  "\rt\r",     // a refusal
+  "h\rh\rcx",  // a refusal to drop someone
   "\rm" + down,
   "\rm" + down + "\r",  // another story, where nobody is marked
   "\r?" + end,
@@ -620,16 +706,19 @@ test "on any screen, y or Y answers q by quitting, and any other key by changing
 test "after a failed save, every screen's last row says so, and has no word cut off" {
   var player = Player.new((80, 20))
   _ = player.press(each(ways_to_each_screen))
-  for columns in 80..=90 {
+  for columns in 80..=95 {
     usual = copy player.resize((columns, 20))
     var failing = copy player
     failing.app.saving = :failed(player.app.to_save(), kept: none)
     warned = failing.press("")
     expect warned.lines()[..19] == usual.lines()[..19] and not usual.contains("Not saved.")
 
-    whole = " Not saved.  {usual.lines()[19].trim()}"
-    expect warned.lines()[19].trim_end()
-      == if whole.char_count() <= columns { whole } else { whole.replace("↑↓ move  ", "") }
+    var expected = " Not saved.  {usual.lines()[19].trim()}"
+    for key in ["↑↓ move  ", "+- zoom  "] {
+      if expected.char_count() > columns { expected = expected.replace(key, "") }
+    }
+
+    expect warned.lines()[19].trim_end() == expected
     expect failing.press("q").lines()[19].trim() == "Not saved.  {question}"
   }
 }
@@ -781,7 +870,9 @@ test "a key that comes with a resize goes by the new size" {
 test "no keys break the game, or let a chain skip the rules" {
   set_time_limit(120s)
   var player = Player.new(each((80, 20), (80, 24), (130, 40), (30, 9))), rng = random.new(1)
-  for _ in 0..1500 {
+  for step in 0..1500 {
+    // Random keys seldom mark anyone, so now and then it follows a hint.
+    if step % 20 == 0 { _ = player.press("h\r") }
     events = player.session.active_events().filter(event => event != :key(:char('q'), :plain))
     player.session.send_event(events[rng.below(events.size)])
     _ = player.press("")
