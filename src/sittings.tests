@@ -115,6 +115,26 @@ test "a chain is still hinted after a restart, even an empty one" with scenarios
   })
 }
 
+test "a drop is saved, and leaves the best as it was" with scenarios {
+  set_time_limit(120s)
+  on_machine(() => {
+    var first = Sitting.new()
+    _ = first.press(mark_matthew)
+    for name in ["Ernest Oakhurst", "Nora Kestwell"] { _ = first.tell(name) }
+    ending = first.press("t\r")
+    expect first.press("x") == ending and first.press("uccx").contains("2 marked")
+    first.game.signal(:kill)
+    scenarios.wait(1s)
+
+    var next = Sitting.new()
+    expect has_row(next.press(""), "Flood", "done in 4, not 3")
+    best = next.press("b")
+    expect ["Matthew", "Ernest", "Nora", "Elsie"].all(name => best.contains(name))
+    expect best.lines()[..23] == ending.lines()[..23]
+    expect next.press("m\r").contains("Matthew 1852 → Nora 1904 → ?")
+  })
+}
+
 fn check_refusal(arguments: Str, reason: Str) {
   before = read_file(save)
   refused = run_command(arguments)
@@ -194,6 +214,8 @@ test "a save is used by one game at a time" with scenarios {
   })
 }
 
+const unsaved_keys = "Not saved.  Tab narrow  Enter mark  u undo  x drop  h hint  m menu  ? help"
+
 // Marks Matthew, and then Ernest when the disk has begun to fail.
 fn sitting_that_failed(fault: scenarios.DiskFault) -> Sitting {
   var sitting = Sitting.new()
@@ -201,8 +223,7 @@ fn sitting_that_failed(fault: scenarios.DiskFault) -> Sitting {
   scenarios.set_disk_fault(fault)
   screen = sitting.tell("Ernest Oakhurst")
   expect screen.contains("Matthew 1852 → Ernest 1903 → ?")
-  expect screen.lines()[23].trim()
-    == "Not saved.  Tab narrow  Enter mark  u undo  x drop  h hint  m menu  ? help"
+  expect screen.lines()[23].trim() == unsaved_keys
   expect sitting.press("q").contains(question)
   sitting
 }
@@ -227,6 +248,21 @@ test "the next change tries again, and saves everything" with scenarios {
     first.quit()
     var next = Sitting.new()
     expect next.press("\r").contains("Matthew 1852 → Ernest 1903 → Nora 1904 → ?")
+  })
+}
+
+test "a drop that can't be saved says so, and q asks" with scenarios {
+  set_time_limit(120s)
+  on_machine(() => {
+    var sitting = Sitting.new()
+    _ = sitting.press(mark_matthew)
+    for name in ["Ernest Oakhurst", "Nora Kestwell"] { _ = sitting.tell(name) }
+    expect sitting.press("c?x\x1b").contains("3 marked")
+    scenarios.set_disk_fault(:full)
+    screen = sitting.press("x")
+    expect screen.contains("Matthew 1852 → Nora 1904 → ?")
+    expect screen.lines()[23].trim() == unsaved_keys
+    expect sitting.press("q").contains(question)
   })
 }
 
@@ -257,6 +293,7 @@ test "a folder that has become read-only can still be played, by one game" with 
     expect sitting.press("\ru").contains("Not saved.")
     check_refusal("", "the save {save} is in use by another running game")
     check_refusal("42", "the save {folder}/cemetery-42.json can't be locked: access is denied")
+    Sitting.new("42 --no-save").quit()
   })
 }
 
