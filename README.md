@@ -36,6 +36,7 @@ It needs a window of at least 80 columns by 20 rows. A smaller one only asks to 
 | ← → | move ten years |
 | + - | zoom in to the memorials, or out to the centuries |
 | Enter, u | mark this person, or take the last one back |
+| x | drop this person from your chain |
 | Tab, Esc | show only possible listeners or those who met the target, or everyone again |
 | 1 to 8 | show everyone who was at that place on the memorial |
 | c | go to the end of your chain, or from someone in it to the one before, and round from the first to the last |
@@ -43,9 +44,15 @@ It needs a window of at least 80 columns by 20 rows. A smaller one only asks to 
 | h, m, ?, q | hint, menu of stories, help, quit |
 | b | on the menu, show that story's best chain and its journey |
 
+### Dropping someone
+
+If you see that you didn't need someone, reach them with c and press x. The others stay in their order, and each hears the story at their first chance again, so their years may change. The scroll then shows everyone, with that person still selected. On the last person in your chain, x does just what u does.
+
+If the others couldn't pass the story on without that person, x changes nothing, and says where the chain would break.
+
 ### Bests and hints
 
-Each story keeps its best: your finished chain with the fewest people. A tie only replaces it if the old one had hints and the new one has none. A chain is hinted from when you press h until you take back its witness. The menu says "★ done in 3" for a shortest chain without hints, "3 with hints" for one with them, and otherwise "done in 4, not 3".
+Each story keeps its best: your finished chain with the fewest people. A tie only replaces it if the old one had hints and the new one has none. A chain is hinted from when you press h until you take back its witness. Dropping the witness from a longer chain leaves it hinted. The menu says "★ done in 3" for a shortest chain without hints, "3 with hints" for one with them, and otherwise "done in 4, not 3".
 
 ### Saving and quitting
 

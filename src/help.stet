@@ -8,10 +8,12 @@ const keys = [
   ("← →", "move ten years"),
   ("+ -", "zoom in to the memorials, or out to the centuries"),
   ("Enter  u", "add this person to your chain, or take the last one back"),
+  ("x", "drop this person from your chain, unless the others need them"),
   ("Tab", "show only possible listeners, then those who met the target"),
   ("1 to 8", "show everyone who was at that place on this memorial"),
   ("Esc", "show everyone again"),
-  ("c  t", "go to your chain's end and then back along it, or to the target"),
+  ("c", "go to the end of your chain, then step back through it and round"),
+  ("t", "go to the target"),
   ("h", "ask for a hint"),
   ("m  q", "go to the menu of stories, or quit"),
   ("b", "on the menu, show your best chain for that story"),
@@ -21,7 +23,8 @@ const saving = "Each story's chain and best are saved as you play, unless you ga
   + "They're kept in ~/.within-living-memory, or the folder given by --saves. "
   + "If saving fails, the last row says so, and your next change tries again.\n\n"
   + "Your best is your shortest finished chain, and only earns a ★ without hints. "
-  + "A chain is hinted from when you press h until you take back its witness."
+  + "A chain is hinted from when you press h until you take back its witness. "
+  + "Dropping the witness from a longer chain leaves it hinted."
 
 pub fn show() {
   ui.scroll("help", () => ui.column(padding: (2, 1), () => {

@@ -725,9 +725,19 @@ test "after a failed save, every screen's last row says so, and has no word cut 
 
 test "the help explains b and saving" {
   var player = Player.new()
+  expect player.press("?").contains("show your best chain")
+  rest = unwrapped(player.press(end).replace("┃", ""))
+  expect rest.contains("are saved as you play")
+    and rest.contains("until you take back its witness.")
+}
+
+test "the help explains x and c, on a row each" {
+  var player = Player.new((80, 20))
   screen = player.press("?")
-  expect screen.contains("show your best chain") and screen.contains("are saved as you play")
-  expect unwrapped(player.press(end).replace("┃", "")).contains("until you take back its witness.")
+  expect screen.contains("x         drop this person from your chain, unless the others need them")
+  expect screen.contains(
+    "c         go to the end of your chain, then step back through it and round"
+  )
 }
 
 const request = "Enlarge the window to at least 80 by 20."
