@@ -70,6 +70,9 @@ These hold for any cemetery. The rule that they're judged by is written out in s
 - It always begins with a witness who was at least seven. Each later person shared a place with the one before, in a year after that one learned the story, and was at least seven then. Nobody is in it twice, and it stops at the target.
 - If the story could pass to someone who isn't yet in your unfinished chain, they're listed as a possible listener, marking them succeeds, and they learn it in the earliest year possible. That list has nobody else but the teller.
 - Marking adds just the selected person, and taking back removes just the last. Neither changes the challenge, or another story's chain.
+- Dropping adds and reorders nobody, and removes nobody but the selected person. It changes no best and no other story, and does nothing to a finished chain.
+- Someone before the end of your chain is dropped exactly when the story could pass along all the others in their order. They stay selected, and the others hear it at their first chance. Otherwise the game only notes a refusal.
+- Stepping back with c selects the person before in your chain, or the last from anyone else, and changes nothing but the scroll.
 
 **The challenges**
 - A cemetery has all eight stories, and the first takes three people. Each is set among the same lives that are on the scroll.
@@ -88,7 +91,7 @@ These hold for any cemetery. The rule that they're judged by is written out in s
 **Bests**
 - A best keeps the same rules as your chain, and reaches its story's target. Nothing that you do loses one, lengthens it, or swaps it for a hinted one of the same size.
 - A mark replaces the best exactly when it finishes a chain that beats it. Taking people back never does.
-- Asking for a hint makes an unfinished chain hinted. Marking leaves that as it is, and taking someone back clears it only if they're the witness.
+- Asking for a hint makes an unfinished chain hinted. Marking leaves that as it is, and taking someone back clears it only if they're the witness. Dropping someone leaves it as it is, unless they were the only one.
 
 **Saves**
 - Whatever a save contains, every chain and best that's read from it keeps the rules above. Reading it writes nothing.
@@ -121,6 +124,7 @@ That nobody has a stay before their birth or after their death is checked whenev
 - **That a memorial is drawn in full** at 80 and 120 columns, with 20 rows and with 24. That's tested for every life in cemetery 1, for the fullest in six others, and for eight stays and the longest name with every place and role.
 - **Where the bars, ■, ◆, ● and ☆ are drawn,** on hand-made lives.
 - **The words** of hints, refusals and the journey, and the reason why someone isn't a witness. The search, the hints and the refusals are also compared with a slow model, src/model.tests, in random cemeteries of six or seven lives. A journey's names, and the years that it ends with, are checked in such cemeteries too.
+- **x and c:** that x on the last person is the same as u in every way, who a refusal to drop names, when c widens the scroll, and where it goes if nobody is marked. Drops are also compared with the slow model.
 - **The keys,** including that every story can be played to its end in four cemeteries, that the scroll is narrowed again after each mark, and that PgUp and PgDn skip no bar or memorial.
 - **Quitting,** with each ASCII key and the keys that move, on every kind of screen: that no single one but Ctrl-C ends a game with an unsaved chain or best, and that declining puts the screen back. So are the exit statuses.
 - **Saving,** on a simulated machine: restarts after q, Ctrl-C, a kill and a power cut, the story that the game opens on, each refusal, two games at once, and a disk error or a power cut at each step of a save. The built game is also killed and restarted.

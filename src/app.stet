@@ -1,6 +1,7 @@
 // The state of the game, and what the player can do to it. This knows nothing about the terminal.
 import ./attempt { Attempt, Gap, Hint }
 import ./cemetery { Cemetery }
+import ./chains { leaves_out }
 import ./inscription
 import ./lens { Lens }
 import ./lives { Life, Person }
@@ -194,6 +195,19 @@ fn App.go_to_teller(edit self) {
 
 // Selects whoever is before the selected person in the chain. If nobody is, it goes to the teller.
 pub fn App.go_to_previous(edit self) {
+  claim identical(self, App { ..old self, scroll: @scroll, lens: @lens })
+
+  // It goes round from the first person to the last, and to the last from anyone else.
+  spec chain = (old self).attempt().chain
+  spec person = (old self).scroll.selected()
+  claim every i in 1..chain.size {
+    if chain[i].person == person { @scroll.selected() == chain[i - 1].person }
+  }
+
+  claim if chain.last() is some(last) and every i in 1..chain.size { chain[i].person != person } {
+    @scroll.selected() == last.person
+  }
+
   if @attempt().position_of(@scroll.selected()) is some(position) and position > 0 {
     @go_to(@attempt().chain[position - 1].person)
   } else {
@@ -255,6 +269,38 @@ pub fn App.take_back(edit self) {
 
 // Drops the selected person from an unfinished chain, unless the others need them.
 pub fn App.drop_selected(edit self) {
+  claim @keeps_other_chains(old self) and @bests == old @bests
+
+  spec before = (old self).attempt()
+  spec person = (old self).scroll.selected()
+
+  // Nobody is added or reordered, and nobody but the selected person is removed.
+  claim @attempt() == before or any position, link in before.chain {
+    link.person == person and leaves_out(@attempt().chain, before.chain, position)
+  }
+
+  claim if before.is_solved() or before.link_of(person) is none { identical(self, old self) }
+  claim if not before.is_solved() and before.chain.last()?.person == person {
+    @attempt().chain == before.chain[..before.chain.size - 1]
+  }
+
+  // Anyone earlier is dropped exactly when the others could do without them.
+  claim every position in 0..before.chain.size - 1 {
+    if not before.is_solved() and before.chain[position].person == person {
+      if before.could_spare(position) {
+        leaves_out(@attempt().chain, before.chain, position)
+          and @scroll.selected() == person
+          and @lens is :everyone
+          and @last_changed == @story
+      } else {
+        @notice is some(:cannot_drop(_)) and identical(self, App { ..old self, notice: @notice })
+      }
+    }
+  }
+
+  // Only taking back the whole chain forgets a hint.
+  claim if not @attempt().chain.is_empty() { @attempt().is_hinted == before.is_hinted }
+
   if @attempt().is_solved() { return }
   position = @attempt().position_of(@scroll.selected()) else return
   if position == @attempt().chain.size - 1 {

@@ -1,5 +1,5 @@
 // The chain that a player is marking.
-import ./chains { ends_with, grows_from, has_no_repeats, is_from_witness }
+import ./chains { ends_with, grows_from, has_no_repeats, is_from_witness, leaves_out }
 import ./challenge { Challenge }
 import ./lives { Life, Person }
 import ./search
@@ -131,14 +131,40 @@ pub fn Attempt.take_back(edit self) -> Person? {
   @chain.pop()?.person
 }
 
+// The story could pass along all of the others in their order, in some years or other.
+pub spec fn Attempt.could_spare(self, position: Int) -> Bool {
+  any other: List<Link> {
+    leaves_out(other, @chain, position)
+      and is_from_witness(@challenge.people.value, @challenge.story.event, other)
+  }
+}
+
 // Marks everyone else again, since they may now hear the story sooner, later or never.
 // It fails at the first who would never hear it.
 pub fn Attempt.without(self, position: Size) -> Attempt {
   require position < @chain.size
+  claim if succeeds {
+    leaves_out(result.chain, @chain, position)
+      and result.challenge == @challenge
+      and result.is_hinted == @is_hinted
+  }
+
+  claim if @chain.size > 1 { succeeds == @could_spare(position) }
 
   others = @chain[..position] + @chain[position + 1..]
   var rest = Attempt { challenge: @challenge, is_hinted: @is_hinted }
-  for link in others {
+  for index, link in others {
+    invariant rest.chain.size == index
+      and every i in 0..index { rest.chain[i].person == others[i].person }
+
+    // Each person has learned the story at least as soon as they could in any other way.
+    invariant every other: List<Link> {
+      if leaves_out(other, @chain, position)
+          and is_from_witness(@challenge.people.value, @challenge.story.event, other) {
+        every i in 0..index { rest.chain[i].scene.year <= other[i].scene.year }
+      }
+    }
+
     if not rest.mark(link.person) {
       fail Gap { teller: rest.chain.last()?.person, listener: link.person }
     }

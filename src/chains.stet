@@ -40,6 +40,13 @@ pub spec fn has_no_repeats(chain: [Link]) -> Bool {
   }
 }
 
+// `shorter` has everyone in `chain` but the one at that position, in the same order.
+pub spec fn leaves_out(shorter: [Link], chain: [Link], position: Int) -> Bool {
+  shorter.size == chain.size - 1 and every i in 0..shorter.size {
+    shorter[i].person == chain[if i < position { i } else { i + 1 }].person
+  }
+}
+
 // The chain without the people after `first`, up to and including `second`.
 pub spec fn shortcut(chain: [Link], first: Int, second: Int) -> [Link] {
   if 0 <= first < second < chain.size { chain[..first + 1] + chain[second + 1..] } else { chain }
