@@ -71,8 +71,8 @@ These hold for any cemetery. The rule that they're judged by is written out in s
 - If the story could pass to someone who isn't yet in your unfinished chain, they're listed as a possible listener, marking them succeeds, and they learn it in the earliest year possible. That list has nobody else but the teller.
 - Marking adds just the selected person, and taking back removes just the last. Neither changes the challenge, or another story's chain.
 - Dropping adds and reorders nobody, and removes nobody but the selected person. It changes no best and no other story, and does nothing to a finished chain.
-- Someone before the end of your chain is dropped exactly when the story could pass along all the others in their order. They stay selected, and the others hear it at their first chance. Otherwise the game only notes a refusal.
-- Stepping back with c selects the person before in your chain, or the last from anyone else, and changes nothing but the scroll.
+- Someone before the end of an unfinished chain is dropped if the story could pass along all the others in their order. The dropped person stays selected, and the others hear it at their first chance. If it couldn't, the drop is refused and nothing changes.
+- c selects the person before the selected one in your chain. From the first, or from someone who isn't in it, c selects the last. It changes nothing but the scroll.
 
 **The challenges**
 - A cemetery has all eight stories, and the first takes three people. Each is set among the same lives that are on the scroll.
@@ -81,7 +81,9 @@ These hold for any cemetery. The rule that they're judged by is written out in s
 - No such chain has fewer people than the one that the challenge calls shortest, so yours never does.
 
 **Hints and reasons**
-- When a hint names someone, it selects them. You can mark them and finish in the number that it gives, and can't finish in fewer without stepping back.
+
+A hint only considers adding to your chain as it stands. Dropping someone or taking them back may do better, even at a dead end.
+- When a hint names someone, it selects them. You can mark them and finish in the number that it gives, and can't finish in fewer.
 - A hint says "dead end" exactly when nothing that you could mark would reach the target. Otherwise it names someone.
 - While you can still equal the shortest chain, a hint keeps you on one. It never changes a chain.
 - The reason why a teller can't tell someone is true, and so is the year that it says they last met.
@@ -95,23 +97,27 @@ These hold for any cemetery. The rule that they're judged by is written out in s
 
 **Saves**
 - Whatever a save contains, every chain and best that's read from it keeps the rules above. Reading it writes nothing.
-- What a game saves is accepted when it's read back, with the same people, years, hints and bests.
+- What a game saves is accepted when it's read back, with the same people, years, hints and bests. That the next start finds that save, and invents the same lives for it, is only tested.
 - A change only counts as saved once writing it has succeeded. That the screen waits for this, and says "Not saved." otherwise, is only tested.
 
 **Quitting and small windows**
 
-These are about src/keys.stet, which sees each key before the screen does.
-- With saving on, q asks the question unless every chain and best matches the save that the game knows to be on disk. With it off, q asks if there's anyone marked or any best. It then quits only if the next key is y or Y. Otherwise q quits at once.
-- Asking and declining change nothing else in the game, and the screen doesn't get those keys. The same goes for keys in a window that's too small.
-- Ctrl-C is always let through. That it then ends the game is only tested.
+These are about src/keys.stet, which decides whether a key quits, reaches the screen or is held back. That the game then does as it decided is only tested.
+- With saving on, q asks first unless every chain and best is as the game last read or saved it. q doesn't check the disk, so it won't ask about a save that was deleted or replaced during play.
+- With `--no-save`, q asks first if there's anyone marked or any best.
+- If q doesn't ask, it quits at once. If it does, the game quits only if the next key is y or Y.
+- Asking and declining change nothing else in the game, and those keys are held back from the screen. So are keys in a window that's too small.
+- Ctrl-C is never held back.
 
 **The lives**
 - They're in order of birth, and nobody reaches a hundred. Nobody has more than four homes and four other stays, and a memorial's list has each stay once.
-- The columns that are worked out for a bar include the column of each of its years.
+- A bar is given enough columns to cover each of its years.
 
 ### Where the proofs stop
 
 They're about what the game works out, and stop before it's put into words or drawn. They don't cover what a screen does with a key, or which windows count as too small. Nor do they say that the game never panics, or that start-up ends: it draws towns until one has all eight stories.
+
+They also don't protect a save from anything else that writes to it. If a running game's lock file is removed, a second game can start, and one can then overwrite the other's chains and bests.
 
 ## What's checked as it runs
 
