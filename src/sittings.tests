@@ -1,5 +1,6 @@
 // These tests run several games as processes of their own, on one simulated machine.
 import file_details
+import io
 import extra/tui
 import server/scenarios {
   HostProcess, becomes_true, main_host, read_file, run_command, start_command, write_file,
@@ -309,5 +310,59 @@ test "a game whose lock was removed goes on saving, but not over another running
     expect second.press("\rh\r").contains("2 marked")
     before = read_file(save)
     expect first.press("u").contains("Not saved.") and read_file(save) == before
+  })
+}
+
+fn move_folder(from: Path, to: Path) {
+  main_host().run_function(() => io.rename(from, to) catch _ { panic("it's there") })
+}
+
+fn saved_text() -> Text { read_file(save) else panic("there's a save") }
+
+fn is_warning(screen: Str) -> Bool { screen.lines()[23].trim().starts_with("Not saved.") }
+
+test "a game leaves another game's best alone, even once its lock is gone" with scenarios {
+  set_time_limit(240s)
+  is_folder_replaced = each(true, false)
+  on_machine(() => {
+    var first = Sitting.new()
+    _ = first.press(mark_matthew)
+    if is_folder_replaced {
+      contents = saved_text()
+      move_folder("/home/ann/.within-living-memory", "/home/ann/old")
+      write_file(save, contents)
+      write_file("{folder}/.cemetery-1.lock", "")
+    } else {
+      scenarios.remove_file("{folder}/.cemetery-1.lock")
+    }
+
+    expect not is_warning(first.tell("Ernest Oakhurst"))
+    Sitting.new().quit("{down}\r{"h\r".repeat(5)}q")
+    theirs = saved_text()
+    screen = first.press("u")
+    expect screen.contains("Matthew 1852 → ?") and is_warning(screen) and saved_text() == theirs
+    expect first.press("q").contains(question)
+    first.quit("y")
+
+    var next = Sitting.new()
+    menu = next.press("")
+    expect has_row(menu, "Flood", "2 marked") and has_row(menu, "Elephant", "5 with hints")
+  })
+}
+
+test "a backup that's restored during play is left alone, until it's deleted" with scenarios {
+  set_time_limit(120s)
+  backup = sound_save.replace("true", "false")
+  on_machine(() => {
+    var first = Sitting.new()
+    _ = first.press(mark_matthew)
+    write_file(save, backup)
+    expect is_warning(first.tell("Ernest Oakhurst")) and saved_text() == backup
+
+    scenarios.remove_file(save)
+    expect not is_warning(first.tell("Nora Kestwell"))
+    first.quit()
+    var next = Sitting.new()
+    expect next.press("\r").contains("Matthew 1852 → Ernest 1903 → Nora 1904 → ?")
   })
 }
