@@ -1,3 +1,4 @@
+import random { Rng }
 import system { FakeDisk }
 
 with Fs, Disk, FileInfo, FileControl = FakeDisk.new()
@@ -78,4 +79,111 @@ test "a power cut at any step of a save leaves the old save or the new one, whol
   }
 
   expect sizes == Set.of([1, 2])
+}
+
+test "whenever the disk stops answering during a save, the next change is saved" {
+  cemetery = Cemetery.new(1)
+  file = SaveFile.open("saves", 1)
+  var outcomes = Set<(Bool, Bool)>()
+  for step in 0..40 {
+    var app = begin(cemetery, file)
+    before = on_disk()
+    Fs.failing_calls = [step] + List.filled(99, 0)
+    mark_one(edit app, file)
+    Fs.failing_calls = []
+    outcomes.add((app.saving is :saved(_), on_disk() != before))
+    mark_one(edit app, file)
+    expect app.saving is :saved(_) and load(file.path, cemetery).attempts == app.attempts
+  }
+
+  // Some saves failed before they had replaced the old one, some failed after, and some worked.
+  expect outcomes == Set.of([(false, false), (false, true), (true, true)])
+}
+
+const save_name = "saves/cemetery-1.json"
+
+fn on_disk() -> List<u8>? { Fs.files.get(save_name) }
+
+// A game that's watched from outside. `own` is the save that it began with or last left on the
+// disk, and `backups` has every save that it has left there.
+type Watched { file: SaveFile, app: App, own: List<u8>?, backups: List<List<u8>> = [] }
+
+fn Watched.start(cemetery: Cemetery) -> Watched {
+  file = SaveFile.open("saves", 1)
+  app = load(file.path, cemetery)
+  Watched { file, app, own: on_disk() }
+}
+
+fn Watched.may_write(self) -> Bool { on_disk() is none or on_disk() == @own }
+
+// Something else deletes the save, restores an old one, respells it or damages it.
+fn Watched.meddle(self, edit rng: Rng) {
+  backup = rng.choice(@backups) else json.encode(@app.to_save()).into_bytes()
+  match rng.below(7) {
+    0 | 1 => io.remove(@file.path)
+    2 => io.save(@file.path, @own else backup)
+    3 | 4 => io.save(@file.path, backup)
+    5 => io.save(@file.path, concat([backup, "\n"]))
+    else => io.save(@file.path, backup[..rng.below(2) * rng.below(backup.size)])
+  }
+}
+
+// Runs `act`, sometimes on a disk that fails once, and checks what that did to the save.
+// Returns whether it had every chance to save.
+fn Watched.watch(edit self, edit rng: Rng, act: fn(edit Watched)) -> Bool {
+  (before, may_write, has_fault) = (on_disk(), @may_write(), rng.below(3) == 0)
+  if has_fault { Fs.failing_changes = [rng.below(8)] }
+  act(edit self)
+  Fs.failing_changes = []
+  if on_disk() != before {
+    contents = json.encode(@app.to_save()).into_bytes()
+    expect may_write and on_disk() == contents
+    @own = contents
+    @backups.push(contents)
+  }
+
+  may_write and not has_fault
+}
+
+// Marks someone or takes them back, in one of the first two stories.
+fn Watched.change(edit self, edit rng: Rng) {
+  @app.story = rng.below(2)
+  if @app.attempt().is_solved() or (rng.below(2) == 0 and not @app.attempt().chain.is_empty()) {
+    @app.take_back()
+  } else {
+    @app.ask_for_hint()
+    @app.mark()
+  }
+
+  may_write = @may_write()
+  could_save = @watch(edit rng, (edit game) => game.file.save_changes(edit game.app))
+  if @app.saving is :saved(_) {
+    expect may_write and on_disk() == json.encode(@app.to_save()).into_bytes()
+  } else {
+    expect not could_save
+  }
+}
+
+test "whatever else changes the save, a game writes over its own and no other" {
+  set_time_limit(120s)
+  cemetery = Cemetery.new(1)
+  var rng = random.new(1), outcomes = List<Bool>()
+  for _ in 0..40 {
+    // It begins with no save, or with one that isn't spelled as the game would write it.
+    io.make_folders("saves")
+    io.remove(save_name)
+    if rng.below(2) == 0 {
+      io.save(save_name, " {json.encode(App.new(cemetery).to_save())}")
+    }
+
+    var game = Watched.start(cemetery)
+    for _ in 0..20 {
+      if rng.below(3) == 0 { game.meddle(edit rng) }
+      outcomes.push(game.may_write())
+      game.change(edit rng)
+    }
+  }
+
+  expect outcomes.count(may_write => may_write) > 200
+  expect outcomes.count(may_write => not may_write) > 200
 }
