@@ -19,6 +19,7 @@
 13. x never adds or reorders anyone, and removes nobody but the selected person.
 14. c changes no chain, and neither c nor x changes a best or another story.
 15. The game refuses to start if it can't lock the save, as on a read-only disk, or in a read-only folder where that cemetery has never been played. `--no-save` still plays there.
+16. A game never writes over a save that something else has changed, and merges nothing. A missing save is written again, and a game's own failed write never blocks a later one.
 
 ## Other rules
 - A story is passed on only in a later year than it was learned, to someone who is at least seven. An age is the year less the year of birth, and a witness has to be seven too.
@@ -49,7 +50,8 @@
 - Where there's no room for the whole list of keys, the first of them are left out. At 80 columns the scroll loses "↑↓ move", and after "Not saved." it loses "+- zoom" too.
 - If the disk is only full, or only the folder has become read-only, a cemetery that has been played there still starts.
 - The folder of saves is only made at the start. If it's taken away during play, saving fails until it's back.
-- Removing a running game's lock file lets a second game start. The first can't save while the second runs, and after that its next change replaces the second's save.
+- Removing a running game's lock file, or replacing its folder with a copy, lets a second game start. The first can't save while the second runs, and rule 16 holds for both.
+- A save is judged by its exact bytes, so one that has only been respaced counts as changed, and one that's put back as it was counts as the game's own. One that can't be read isn't written over.
 - The folder of saves may be a link, but a save that's a link out of that folder is refused as unreadable.
 - With no home folder and neither option, the game refuses to start.
 - The question about quitting takes the place of the last row's list of keys. Declining puts the screen back as it was, with any hint or refusal. Even Ctrl-Z or a paste only takes the question away. A key that the terminal library can't read, such as the keypad's middle one, leaves it up.

@@ -60,6 +60,10 @@ Every change to a chain or a best is saved at once, and the game opens on the st
 
 The game refuses to start, says why and ends with status 1 if it can't make the folder, if the save is damaged, another cemetery's, or can't be read or locked, or if another running game is using it. The save is left as it was. If saving fails during play, the last row begins "Not saved.", and each later change tries again.
 
+A game only writes over the save that it last read or wrote, judged by its contents. If something else has put different contents there, such as a backup or another game, it leaves them alone and says "Not saved.", and play goes on. It merges nothing: quit to keep what's there, or delete the file to keep your own game. A missing save is simply written again, and one of the game's own failed writes never blocks a later one.
+
+That rule has two limits. The game looks just before it writes, so an outside write at that same instant can still be lost. And if a write fails and the save can't then be read, the game can't tell which of the two it left, so it may count both as its own until a later write succeeds.
+
 If some chain or best isn't saved as it stands, q asks first. With `--no-save`, that's whenever there's anyone marked or any best. Then y or Y quits, and any other key only takes the question away. Ctrl-C always ends the game at once, with status 130.
 
 ## What's proved
@@ -99,6 +103,7 @@ A hint only considers adding to your chain as it stands. Dropping someone or tak
 - Whatever a save contains, every chain and best that's read from it keeps the rules above. Reading it writes nothing.
 - What a game saves is accepted when it's read back, with the same people, years, hints and bests. That the next start finds that save, and invents the same lives for it, is only tested.
 - A change only counts as saved once writing it has succeeded. That the screen waits for this, and says "Not saved." otherwise, is only tested.
+- A write only replaces a save that the game counts as its own, and adds nothing to those but what it's writing. Once it succeeds, no older save counts. That the game begins with just the save that it read, and that a failed write never blocks a later one, are only tested.
 
 **Quitting and small windows**
 
@@ -117,7 +122,7 @@ These are about src/keys.stet, which decides whether a key quits, reaches the sc
 
 They're about what the game works out, and stop before it's put into words or drawn. They don't cover what a screen does with a key, or which windows count as too small. Nor do they say that the game never panics, or that start-up ends: it draws towns until one has all eight stories.
 
-They also don't protect a save from anything else that writes to it. If a running game's lock file is removed, a second game can start, and one can then overwrite the other's chains and bests.
+They take it from the standard library that a write is called off if the save has changed since the game looked.
 
 ## What's checked as it runs
 
@@ -133,6 +138,6 @@ That nobody has a stay before their birth or after their death is checked whenev
 - **x and c:** that x on the last person is the same as u in every way, who a refusal to drop names, when c widens the scroll, and where it goes if nobody is marked. Drops are also compared with the slow model.
 - **The keys,** including that every story can be played to its end in four cemeteries, that the scroll is narrowed again after each mark, and that PgUp and PgDn skip no bar or memorial.
 - **Quitting,** with each ASCII key and the keys that move, on every kind of screen: that no single one but Ctrl-C ends a game with an unsaved chain or best, and that declining puts the screen back. So are the exit statuses.
-- **Saving,** on a simulated machine: restarts after q, Ctrl-C, a kill and a power cut, the story that the game opens on, each refusal, two games at once, and a disk error or a power cut at each step of a save. The built game is also killed and restarted.
+- **Saving,** on a simulated machine: restarts after q, Ctrl-C, a kill and a power cut, the story that the game opens on, each refusal, two games at once, and a disk error or a power cut at each step of a save. So are drawn sittings in which something else deletes, restores or damages the save. The built game is also killed and restarted.
 - **How bests are shown:** the menu's rows, b, and the labels of an ending.
 - **Resizing:** that every size up to 125 by 36 either shows a bar and eight stays in full or asks to be enlarged, and that every kind of screen comes back from a small window as it was.

@@ -21,6 +21,9 @@ pub type App {
   pub readonly bests: List<Attempt?>,
   last_changed: Size = 0,
   pub saving: Saving = :off,
+  // The save's contents as this game last read or wrote them, if it has. There's more than one only
+  // after a failed write, if the disk couldn't say which it was left with.
+  pub own_saves: List<List<u8>> = [],
   pub is_choosing: Bool = true,
   pub is_reading_best: Bool = false,
   pub is_reading_help: Bool = false,

@@ -21,7 +21,10 @@ const keys = [
 
 const saving = "Each story's chain and best are saved as you play, unless you gave --no-save. "
   + "They're kept in ~/.within-living-memory, or the folder given by --saves. "
-  + "If saving fails, the last row says so, and your next change tries again.\n\n"
+  + "The game only writes over the save that it last read or wrote. "
+  + "If something else has changed that file, it's left alone, and nothing is merged. "
+  + "Then, as whenever saving fails, the last row warns you, and your next change tries again. "
+  + "A missing save is written again.\n\n"
   + "Your best is your shortest finished chain, and only earns a ★ without hints. "
   + "A chain is hinted from when you press h until you take back its witness. "
   + "Dropping the witness from a longer chain leaves it hinted."

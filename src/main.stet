@@ -24,6 +24,9 @@ Options is cli.Cli {
   cemetery as "CEMETERY", saves as "--saves FOLDER", no_save as "--no-save"
 }
 
+// After it has made the folder and taken the lock, the game changes files in only one place.
+claim never uses files except [files.read, SaveFile.open, SaveFile.write]
+
 // How long the program has to finish after a signal such as SIGTERM.
 const time_to_stop = 5s
 

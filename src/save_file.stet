@@ -1,9 +1,10 @@
 // A cemetery's save on disk. No other module uses files.
+import file_changes { Snapshot }
 import io
 import json
 import ./app { App }
 import ./cemetery { Cemetery }
-import ./save { Flaw, Save }
+import ./save { Save }
 
 // No other game can open the same save until this is dropped, or its process ends.
 pub type SaveFile { pub readonly path: Path, lock_path: Path, lock: io.File }
@@ -49,12 +50,17 @@ fn take_lock(path: Path) -> io.File {
 pub fn load(path: Path, cemetery: Cemetery) -> App {
   claim never uses files except [files.read]
 
-  var app = App.restore(cemetery, Save.decode(io.read(path))) catch e {
-    match e {
-      io.Error { reason: :missing, .. } => App.new(cemetery)
-      io.Error(error) => fail Refusal { reason: "the save {path} can't be read: {error.reason}" }
-      Flaw(flaw) => fail Refusal { reason: "the save {path} {flaw.message}" }
+  found = file_changes.snapshot(path) catch e {
+    fail Refusal { reason: "the save {path} can't be read: {e.reason}" }
+  }
+
+  var app = App.new(cemetery)
+  if found.bytes is some(contents) {
+    app = App.restore(cemetery, Save.decode(contents)) catch flaw {
+      fail Refusal { reason: "the save {path} {flaw.message}" }
     }
+
+    app.own_saves = [contents]
   }
 
   app.saving = :saved(app.to_save())
@@ -70,14 +76,14 @@ pub fn SaveFile.save_changes(self, edit app: App) {
 
   // Nothing new counts as being on the disk unless writing it there has succeeded.
   claim if app.saving.on_disk() is some(kept) and (old app).saving.on_disk() != kept {
-    any io.save(to, contents, durable) returned _ {
-      to == @path and contents == json.encode(kept).bytes and durable
+    any Snapshot.replace_if_unchanged(_, to, contents) returned _ {
+      to == @path and contents == json.encode(kept).bytes
     }
   }
 
   save = app.to_save()
   if app.saving.last_tried() == save { return }
-  @write(save) catch _ {
+  @write(json.encode(save), edit app.own_saves) catch _ {
     // A write can fail after it has replaced the old save, or because that has been taken away.
     found: Save? = load(@path, app.cemetery).to_save() catch _ { none }
     app.saving = :failed(save, kept: if found == app.saving.on_disk() { found } else { none })
@@ -87,9 +93,36 @@ pub fn SaveFile.save_changes(self, edit app: App) {
   app.saving = :saved(save)
 }
 
-fn SaveFile.write(self, save: Save) {
+fn SaveFile.write(self, contents: [u8], edit own_saves: List<List<u8>>) {
+  // It only writes where there's no save, or over the game's own.
+  claim before Snapshot.replace_if_unchanged(replaced, _, _) {
+    if replaced.bytes is some(lost) { (old own_saves).has(lost) }
+  }
+
+  // What something else wrote never becomes the game's own, and a write disowns all older saves.
+  claim every own in own_saves { own == contents or (old own_saves).has(own) }
+  claim if succeeds { own_saves.size == 1 and own_saves[0] == contents }
+
   // If someone has removed the lock's file, another game may have started on this save.
-  has_lock = io.stat(@lock_path) is some(found) and found.is_same_file(@lock.stat())
+  has_lock = io.stat(@lock_path) is some(lock) and lock.is_same_file(@lock.stat())
   _new_lock: io.File? = if has_lock { none } else { take_lock(@lock_path) }
-  io.save(@path, json.encode(save))
+
+  found = file_changes.snapshot(@path)
+  if found.bytes is some(before) {
+    if not own_saves.has(before) { fail io.error(@path, :changed) }
+    own_saves = [before]
+  }
+
+  found.replace_if_unchanged(@path, contents) catch e {
+    // A write can fail after it has replaced the old save.
+    left = file_changes.snapshot(@path) catch _ {
+      own_saves.push(contents)
+      fail e
+    }
+
+    if left.bytes == contents { own_saves = [contents] }
+    fail e
+  }
+
+  own_saves = [contents]
 }

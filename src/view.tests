@@ -728,6 +728,7 @@ test "the help explains b and saving" {
   expect player.press("?").contains("show your best chain")
   rest = unwrapped(player.press(end).replace("┃", ""))
   expect rest.contains("are saved as you play")
+    and rest.contains("only writes over the save that it last read or wrote.")
     and rest.contains("until you take back its witness.")
 }
 
