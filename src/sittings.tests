@@ -366,3 +366,47 @@ test "a backup that's restored during play is left alone, until it's deleted" wi
     expect next.press("\r").contains("Matthew 1852 → Ernest 1903 → Nora 1904 → ?")
   })
 }
+
+test "q asks about a save that was replaced, and \"Not saved.\" stays if I decline" with scenarios {
+  set_time_limit(120s)
+  backup = sound_save.replace("true", "false")
+  on_machine(() => {
+    var sitting = Sitting.new()
+    _ = sitting.press(mark_matthew)
+    write_file(save, backup)
+    asking = sitting.press("q")
+    expect is_warning(asking) and asking.contains(question)
+    expect sitting.press("n").lines()[23].trim() == unsaved_keys
+    expect is_warning(sitting.tell("Ernest Oakhurst")) and saved_text() == backup
+  })
+}
+
+test "q keeps a best whose save was deleted, or whose folder has come back" with scenarios {
+  set_time_limit(240s)
+  is_deleted = each(true, false)
+  on_machine(() => {
+    var first = Sitting.new()
+    _ = first.press(mark_matthew)
+    _ = first.tell("Nora Kestwell")
+    if is_deleted {
+      _ = first.press("t\r")
+      scenarios.remove_file(save)
+    } else {
+      move_folder("/home/ann/.within-living-memory", "/home/ann/away")
+      expect first.press("t\rq").contains(question) and is_warning(first.press("n"))
+      move_folder("/home/ann/away", "/home/ann/.within-living-memory")
+    }
+
+    first.quit()
+    var next = Sitting.new()
+    expect has_row(next.press(""), "Flood", "★ done in 3")
+  })
+}
+
+test "q writes no save if the game began with none, and nothing has changed" with scenarios {
+  set_time_limit(120s)
+  on_machine(() => {
+    Sitting.new().quit()
+    expect read_file(save) is none
+  })
+}
