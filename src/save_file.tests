@@ -1,5 +1,7 @@
 import random { Rng }
 import system { FakeDisk }
+import extra/tui { Event }
+import ./keys
 
 with Fs, Disk, FileInfo, FileControl = FakeDisk.new()
 
@@ -106,12 +108,25 @@ fn on_disk() -> List<u8>? { Fs.files.get(save_name) }
 
 // A game that's watched from outside. `own` is the save that it began with or last left on the
 // disk, and `backups` has every save that it has left there.
-type Watched { file: SaveFile, app: App, own: List<u8>?, backups: List<List<u8>> = [] }
+type Watched {
+  file: SaveFile,
+  app: App,
+  own: List<u8>?,
+  backups: List<List<u8>> = [],
+  is_untouched: Bool,  // It began with no save, and nothing has changed.
+}
 
-fn Watched.start(cemetery: Cemetery) -> Watched {
+// It begins with no save, or with one that isn't spelled as the game would write it.
+fn Watched.start(cemetery: Cemetery, edit rng: Rng) -> Watched {
+  io.make_folders("saves")
+  io.remove(save_name)
+  if rng.below(2) == 0 {
+    io.save(save_name, " {json.encode(App.new(cemetery).to_save())}")
+  }
+
   file = SaveFile.open("saves", 1)
   app = load(file.path, cemetery)
-  Watched { file, app, own: on_disk() }
+  Watched { file, app, own: on_disk(), is_untouched: on_disk() is none }
 }
 
 fn Watched.may_write(self) -> Bool { on_disk() is none or on_disk() == @own }
@@ -147,6 +162,7 @@ fn Watched.watch(edit self, edit rng: Rng, act: fn(edit Watched)) -> Bool {
 
 // Marks someone or takes them back, in one of the first two stories.
 fn Watched.change(edit self, edit rng: Rng) {
+  @is_untouched = false
   @app.story = rng.below(2)
   if @app.attempt().is_solved() or (rng.below(2) == 0 and not @app.attempt().chain.is_empty()) {
     @app.take_back()
@@ -169,14 +185,7 @@ test "whatever else changes the save, a game writes over its own and no other" {
   cemetery = Cemetery.new(1)
   var rng = random.new(1), outcomes = List<Bool>()
   for _ in 0..40 {
-    // It begins with no save, or with one that isn't spelled as the game would write it.
-    io.make_folders("saves")
-    io.remove(save_name)
-    if rng.below(2) == 0 {
-      io.save(save_name, " {json.encode(App.new(cemetery).to_save())}")
-    }
-
-    var game = Watched.start(cemetery)
+    var game = Watched.start(cemetery, edit rng)
     for _ in 0..20 {
       if rng.below(3) == 0 { game.meddle(edit rng) }
       outcomes.push(game.may_write())
@@ -186,4 +195,51 @@ test "whatever else changes the save, a game writes over its own and no other" {
 
   expect outcomes.count(may_write => may_write) > 200
   expect outcomes.count(may_write => not may_write) > 200
+}
+
+fn Watched.is_kept(self) -> Bool {
+  next = load(@file.path, @app.cemetery) catch _ { return false }
+  on_disk() is not none and next.attempts == @app.attempts and next.bests == @app.bests
+}
+
+fn Watched.press(edit self, key: Char) {
+  _ = keys.intercept(edit @app, Event.key(:char(key), :plain), has_room: true)
+  @file.save_changes(edit @app)
+}
+
+type Answer = quit | saved_and_quit | asked
+
+// Presses q, and declines if it asks.
+fn Watched.try_to_quit(edit self, edit rng: Rng) -> Answer {
+  (before, was_safe) = (on_disk(), @is_kept() or @is_untouched)
+  could_save = @watch(edit rng, (edit game) => game.press('q'))
+  if not @app.is_asking_to_quit {
+    expect if was_safe { on_disk() == before } else { @is_kept() }
+    return if was_safe { :quit } else { :saved_and_quit }
+  }
+
+  expect not was_safe and not could_save and @app.saving is :failed(..)
+  @press('n')
+  expect not @app.is_asking_to_quit and @app.saving is :failed(..)
+  :asked
+}
+
+test "q quits once the next start would have my progress, and only asks if it can't be saved" {
+  set_time_limit(120s)
+  cemetery = Cemetery.new(1)
+  var rng = random.new(2), answers = List<Answer>()
+  for _ in 0..200 {
+    var game = Watched.start(cemetery, edit rng)
+    loop {
+      for _ in 0..rng.below(8) {
+        if rng.below(3) == 0 { game.meddle(edit rng) } else { game.change(edit rng) }
+      }
+
+      answer = game.try_to_quit(edit rng)
+      answers.push(answer)
+      if answer is not :asked { break }
+    }
+  }
+
+  for kind in Answer.all { expect answers.count(answer => answer == kind) >= 30 }
 }
