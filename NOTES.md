@@ -20,6 +20,7 @@
 14. c changes no chain, and neither c nor x changes a best or another story.
 15. The game refuses to start if it can't lock the save, as on a read-only disk, or in a read-only folder where that cemetery has never been played. `--no-save` still plays there.
 16. A game never writes over a save that something else has changed, and merges nothing. A missing save is written again, and a game's own failed write never blocks a later one.
+17. With saving on, q only quits without asking if the save then holds all my progress, or I have none.
 
 ## Other rules
 - A story is passed on only in a later year than it was learned, to someone who is at least seven. An age is the year less the year of birth, and a witness has to be seven too.
@@ -45,8 +46,9 @@
 - A story changes when someone is marked, dropped or taken back, or when its chain becomes hinted. A refused mark or drop, a second hint and u on an empty chain change nothing, so an empty chain stays hinted after u.
 - An ending draws one chain if mine has the same people as the shortest, in the same order.
 - If a save has a finished chain that beats its best, which only an edited one can, that chain becomes the best.
-- After a failed save, q doesn't ask if I've put every chain and best back as they were last saved, and that save can still be read. A hint that isn't saved makes it ask, even on an empty chain, except with `--no-save`.
-- "Not saved." stays in front of the question about quitting. It's never shown with `--no-save`.
+- q goes by the chains, hints and bests that the next start would find, whoever wrote them, and not by which story last changed. A hint that can't be saved makes it ask, even on an empty chain, except with `--no-save`.
+- Marking someone and taking them back counts as a change, so q then writes a missing save, or asks if it can't.
+- "Not saved." stays in front of the question about quitting, even in a window that's too small. It's never shown with `--no-save`.
 - Where there's no room for the whole list of keys, the first of them are left out. At 80 columns the scroll loses "↑↓ move", and after "Not saved." it loses "+- zoom" too.
 - If the disk is only full, or only the folder has become read-only, a cemetery that has been played there still starts.
 - The folder of saves is only made at the start. If it's taken away during play, saving fails until it's back.

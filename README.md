@@ -64,7 +64,9 @@ A game only writes over the save that it last read or wrote, judged by its conte
 
 That rule has two limits. The game looks just before it writes, so an outside write at that same instant can still be lost. And if a write fails and the save can't then be read, the game can't tell which of the two it left, so it may count both as its own until a later write succeeds.
 
-If some chain or best isn't saved as it stands, q asks first. With `--no-save`, that's whenever there's anyone marked or any best. Then y or Y quits, and any other key only takes the question away. Ctrl-C always ends the game at once, with status 130.
+With saving on, q first looks at the save. If that doesn't hold your chains, hints and bests as they stand, q tries to save them, by the same rule. Once they're there, it quits at once. Otherwise it asks, with "Not saved." in front. A game that began with no save, and in which nothing has changed, quits at once and writes none. With `--no-save`, q asks whenever there's anyone marked or any best.
+
+When q asks, y or Y quits, and any other key only takes the question away. Ctrl-C always ends the game at once, with status 130.
 
 ## What's proved
 
@@ -108,10 +110,10 @@ A hint only considers adding to your chain as it stands. Dropping someone or tak
 **Quitting and small windows**
 
 These are about src/keys.stet, which decides whether a key quits, reaches the screen or is held back. That the game then does as it decided is only tested.
-- With saving on, q asks first unless every chain and best is as the game last read or saved it. q doesn't check the disk, so it won't ask about a save that was deleted or replaced during play.
+- With saving on, q only quits at once if it has just written the game to the save, or read the save and found every chain, hint and best there, or if you have none. If it asks, the game counts as not saved. That it only asks when it can't save is only tested.
 - With `--no-save`, q asks first if there's anyone marked or any best.
 - If q doesn't ask, it quits at once. If it does, the game quits only if the next key is y or Y.
-- Asking and declining change nothing else in the game, and those keys are held back from the screen. So are keys in a window that's too small.
+- Asking and declining change nothing else in the game, but what it knows of the save, and those keys are held back from the screen. So are keys in a window that's too small.
 - Ctrl-C is never held back.
 
 **The lives**
@@ -138,6 +140,6 @@ That nobody has a stay before their birth or after their death is checked whenev
 - **x and c:** that x on the last person is the same as u in every way, who a refusal to drop names, when c widens the scroll, and where it goes if nobody is marked. Drops are also compared with the slow model.
 - **The keys,** including that every story can be played to its end in four cemeteries, that the scroll is narrowed again after each mark, and that PgUp and PgDn skip no bar or memorial.
 - **Quitting,** with each ASCII key and the keys that move, on every kind of screen: that no single one but Ctrl-C ends a game with an unsaved chain or best, and that declining puts the screen back. So are the exit statuses.
-- **Saving,** on a simulated machine: restarts after q, Ctrl-C, a kill and a power cut, the story that the game opens on, each refusal, two games at once, and a disk error or a power cut at each step of a save. So are drawn sittings in which something else deletes, restores or damages the save. The built game is also killed and restarted.
+- **Saving,** on a simulated machine: restarts after q, Ctrl-C, a kill and a power cut, the story that the game opens on, each refusal, two games at once, and a disk error or a power cut at each step of a save. So are drawn sittings in which something else deletes, restores or damages the save, before a change or before q. The built game is also killed and restarted.
 - **How bests are shown:** the menu's rows, b, and the labels of an ending.
 - **Resizing:** that every size up to 125 by 36 either shows a bar and eight stays in full or asks to be enlarged, and that every kind of screen comes back from a small window as it was.

@@ -102,9 +102,14 @@ pub fn App.to_save(self) -> Save {
   Save { cemetery: @cemetery.number, last_changed: @last_changed, stories }
 }
 
-// Nothing differs from `before`, except whether the question about quitting is shown.
+// Nothing differs from `before`, except the question about quitting and what's known of the save.
 pub spec fn App.has_same_game(self, before: App) -> Bool {
-  identical(self, App { ..before, is_asking_to_quit: @is_asking_to_quit })
+  identical(self, App {
+    ..before,
+    is_asking_to_quit: @is_asking_to_quit,
+    saving: @saving,
+    own_saves: @own_saves,
+  })
 }
 
 // Goes to the current story, where its chain was left.
@@ -147,25 +152,18 @@ pub fn App.attempt(self) -> read Attempt {
   @attempts[@story]
 }
 
-// Says whether quitting would lose a chain or a best.
-pub fn App.has_unsaved(self) -> Bool {
-  claim if @saving is :off {
-    result
-      == ((any attempt in @attempts { attempt.chain.size > 0 })
-        or any best in @bests { best is not none })
-  }
+pub fn App.has_chain_or_best(self) -> Bool {
+  claim result
+    == ((any attempt in @attempts { attempt.chain.size > 0 })
+      or any best in @bests { best is not none })
 
-  claim if @saving is not :off {
-    result
-      == not (@saving.on_disk() is some(kept)
-        and kept.stories.size == @attempts.size
-        and every story, attempt in @attempts {
-          kept.stories[story] == Progress.of(attempt, @bests[story])
-        })
-  }
-
-  if @saving is not :off { return @saving.on_disk()?.stories != @to_save().stories }
   @attempts.any(attempt => not attempt.chain.is_empty()) or @bests.any(best => best is not none)
+}
+
+pub fn App.has_progress(self) -> Bool {
+  claim result == (@has_chain_or_best() or any attempt in @attempts { attempt.is_hinted })
+
+  @has_chain_or_best() or @attempts.any(attempt => attempt.is_hinted)
 }
 
 pub fn App.move_years(edit self, years: Int) { @scroll.move_years(@cemetery.people.value, years) }

@@ -24,7 +24,8 @@ const saving = "Each story's chain and best are saved as you play, unless you ga
   + "The game only writes over the save that it last read or wrote. "
   + "If something else has changed that file, it's left alone, and nothing is merged. "
   + "Then, as whenever saving fails, the last row warns you, and your next change tries again. "
-  + "A missing save is written again.\n\n"
+  + "A missing save is written again. "
+  + "q saves whatever the save lacks, and only asks if it can't.\n\n"
   + "Your best is your shortest finished chain, and only earns a ★ without hints. "
   + "A chain is hinted from when you press h until you take back its witness. "
   + "Dropping the witness from a longer chain leaves it hinted."

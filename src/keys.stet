@@ -1,27 +1,47 @@
 // Decides whether a key ends the game, and whether the screen gets to act on it.
 import extra/tui { Event }
 import ./app { App }
+import ./save_file { SaveFile }
 
 pub type Outcome = quits | taken | passed_on
 
 // The terminal library ends the game when this is passed on to it.
 const ctrl_c = Event.key(:char('c'), :ctrl)
 
-// This sees every key before the screen does. `has_room` is false if the window is too small.
-pub fn intercept(edit app: App, event: Event, has_room: Bool) -> Outcome {
+// This sees every key before the screen does. `has_room` is false if the window is too small, and
+// `file` is none with --no-save.
+pub fn intercept(edit app: App, file: read SaveFile?, event: Event, has_room: Bool) -> Outcome {
   spec before = old app
   spec is_q = event is :key(:char('q'), :plain)
   spec is_yes = event is :key(:char('y' | 'Y'), :plain)
-  spec is_safe = not before.has_unsaved()
 
-  // A chain or a best is only lost by saying yes to the question, and only q asks it.
-  claim (result is :quits) == if before.is_asking_to_quit { is_yes } else { is_q and is_safe }
-  claim app.is_asking_to_quit == (is_q and not is_safe and not before.is_asking_to_quit)
+  // q either quits or asks. Nothing else asks, and nothing else quits but saying yes.
+  claim if before.is_asking_to_quit or not is_q {
+    (result is :quits) == (before.is_asking_to_quit and is_yes) and not app.is_asking_to_quit
+  } else {
+    (result is :quits) != app.is_asking_to_quit
+  }
+
+  // A chain or a best is only lost by saying yes to the question.
+  claim if is_q and not before.is_asking_to_quit {
+    if file is some(opened) {
+      if result is :quits {
+        opened.has_kept(before) or not before.has_progress()
+      } else {
+        app.saving is :failed(_)
+      }
+    } else {
+      (result is :quits) == not before.has_chain_or_best()
+    }
+  }
 
   // Asking, answering and keys in a small window change nothing else. Nothing holds up Ctrl-C.
   claim (result is :passed_on)
     == (event == ctrl_c or (has_room and not is_q and not before.is_asking_to_quit))
   claim if result is :taken { app.has_same_game(before) }
+  claim if before.is_asking_to_quit or not is_q or file is none {
+    app.saving == before.saving and app.own_saves == before.own_saves
+  }
 
   was_asking = replace(edit app.is_asking_to_quit, false)
   if event == ctrl_c { return :passed_on }
@@ -30,7 +50,13 @@ pub fn intercept(edit app: App, event: Event, has_room: Bool) -> Outcome {
   }
 
   if event is :key(:char('q'), :plain) {
-    if not app.has_unsaved() { return :quits }
+    is_safe = if file is some(opened) {
+      opened.save_to_quit(edit app)
+    } else {
+      not app.has_chain_or_best()
+    }
+
+    if is_safe { return :quits }
     app.is_asking_to_quit = true
     return :taken
   }

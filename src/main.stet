@@ -37,7 +37,7 @@ fn run_on_screen(edit app: App, file: SaveFile?) -> ui.Ending {
       edit app,
       ui.Options { uses_mouse: false, uses_alt: false },
       (edit draft, edit provider) => {
-        with ui.View = edit provider { view.show(edit draft) }
+        with ui.View = edit provider { view.show(edit draft, file) }
 
         // The view runs once more after a key, so a change is only painted when this has ended.
         if file is some(opened) { opened.save_changes(edit draft) }

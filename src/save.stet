@@ -12,21 +12,13 @@ pub data Marks { people: List<Person>, is_hinted: Bool }
 
 pub Save is Json { is_saved = true }
 
-// How the last try at saving went. After a failure, `kept` is the save before it, if that's intact.
-pub type Saving = off | saved(Save) | failed(Save, kept: Save?)
+// How the last try at saving went, and what it was to save.
+pub type Saving = off | saved(Save) | failed(Save)
 
 pub fn Saving.last_tried(self) -> Save? {
   match self {
     :off => none
-    :saved(save) | :failed(save, _) => save
-  }
-}
-
-pub fn Saving.on_disk(self) -> Save? {
-  match self {
-    :off => none
-    :saved(save) => save
-    :failed(_, kept) => kept
+    :saved(save) | :failed(save) => save
   }
 }
 

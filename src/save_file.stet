@@ -67,26 +67,56 @@ pub fn load(path: Path, cemetery: Cemetery) -> App {
   app
 }
 
+// This call has written the game as it stands to the save.
+spec fn SaveFile.has_written(self, app: App) -> Bool {
+  any Snapshot.replace_if_unchanged(_, to, contents) returned _ {
+    to == @path and contents == json.encode(app.to_save()).bytes
+  }
+}
+
+// This call has written the game, or read the save and found all of its chains, hints and bests.
+pub spec fn SaveFile.has_kept(self, app: App) -> Bool {
+  @has_written(app) or any load(path, _) returned next {
+    path == @path and next.attempts == app.attempts and next.bests == app.bests
+  }
+}
+
 // Saves everything, if anything has changed since the last try.
 pub fn SaveFile.save_changes(self, edit app: App) {
-  claim app.attempts == (old app).attempts and app.bests == (old app).bests
+  claim app.has_same_game(old app)
 
   // Afterwards, the game has either been saved as it stands, or is known not to have been.
-  claim app.saving is :failed(_, _) or app.saving == :saved((old app).to_save())
+  claim app.saving is :failed(_) or app.saving == :saved((old app).to_save())
 
-  // Nothing new counts as being on the disk unless writing it there has succeeded.
-  claim if app.saving.on_disk() is some(kept) and (old app).saving.on_disk() != kept {
-    any Snapshot.replace_if_unchanged(_, to, contents) returned _ {
-      to == @path and contents == json.encode(kept).bytes
-    }
-  }
+  // Nothing new counts as saved unless writing it has succeeded.
+  claim if app.saving is :saved(_) and app.saving != (old app).saving { @has_written(old app) }
 
+  if app.saving.last_tried() != app.to_save() { @save(edit app) }
+}
+
+// Saves the game, unless the save already holds its progress. Returns whether it's safe to quit.
+pub fn SaveFile.save_to_quit(self, edit app: App) -> Bool {
+  claim app.has_same_game(old app)
+  claim if result { @has_kept(old app) or not (old app).has_progress() }
+  claim result or app.saving is :failed(_)
+
+  // A game that began with no save, and in which nothing has changed, writes none.
+  if app.own_saves.is_empty() and app.saving is :saved(_) and not app.has_progress() { return true }
+  if @holds_progress(app) { return true }
+  @save(edit app)
+  app.saving is :saved(_)
+}
+
+fn SaveFile.holds_progress(self, app: App) -> Bool {
+  next = load(@path, app.cemetery) catch _ { return false }
+  is_there = not next.own_saves.is_empty()
+  is_there and next.attempts == app.attempts and next.bests == app.bests
+}
+
+fn SaveFile.save(self, edit app: App) {
   save = app.to_save()
-  if app.saving.last_tried() == save { return }
   @write(json.encode(save), edit app.own_saves) catch _ {
-    // A write can fail after it has replaced the old save, or because that has been taken away.
-    found: Save? = load(@path, app.cemetery).to_save() catch _ { none }
-    app.saving = :failed(save, kept: if found == app.saving.on_disk() { found } else { none })
+    app.saving = :failed(save)
     return
   }
 

@@ -16,7 +16,7 @@ fn begin(cemetery: Cemetery, file: SaveFile) -> App {
   io.remove(file.path)
   var app = load(file.path, cemetery)
   mark_one(edit app, file)
-  expect not app.has_unsaved()
+  expect app.saving is :saved(_)
   app
 }
 
@@ -46,17 +46,17 @@ test "whichever step of a save fails, nothing counts as saved unless the next st
     Fs.failing_changes = []
     is_replaced = load(file.path, cemetery).attempts == app.attempts
     if app.saving is :saved(_) {
-      expect is_replaced and not app.has_unsaved()
+      expect is_replaced and file.save_to_quit(edit app)
       continue
     }
 
     // Taking the mark back doesn't make up for a failed save that had replaced the old one.
-    expect app.has_unsaved()
     Fs.free_bytes = 0
+    expect file.save_to_quit(edit app) == is_replaced
     app.take_back()
     file.save_changes(edit app)
+    expect app.saving is :failed(_) and file.save_to_quit(edit app) == not is_replaced
     Fs.free_bytes = 1_000_000
-    expect app.saving is :failed(_, _) and app.has_unsaved() == is_replaced
     if is_replaced { replaced += 1 } else { spared += 1 }
   }
 
@@ -75,7 +75,7 @@ test "a power cut at any step of a save leaves the old save or the new one, whol
       mark_one(edit app, file)
       Disk.restart(way_to_lose)
       found = load(file.path, cemetery).to_save()
-      expect found == app.to_save() or (found == before and app.saving is :failed(_, _))
+      expect found == app.to_save() or (found == before and app.saving is :failed(_))
       sizes.add(found.stories[0].chain.people.size)
     }
   }
@@ -203,7 +203,7 @@ fn Watched.is_kept(self) -> Bool {
 }
 
 fn Watched.press(edit self, key: Char) {
-  _ = keys.intercept(edit @app, Event.key(:char(key), :plain), has_room: true)
+  _ = keys.intercept(edit @app, @file, Event.key(:char(key), :plain), has_room: true)
   @file.save_changes(edit @app)
 }
 
@@ -218,9 +218,9 @@ fn Watched.try_to_quit(edit self, edit rng: Rng) -> Answer {
     return if was_safe { :quit } else { :saved_and_quit }
   }
 
-  expect not was_safe and not could_save and @app.saving is :failed(..)
+  expect not was_safe and not could_save and @app.saving is :failed(_)
   @press('n')
-  expect not @app.is_asking_to_quit and @app.saving is :failed(..)
+  expect not @app.is_asking_to_quit and @app.saving is :failed(_)
   :asked
 }
 

@@ -10,6 +10,7 @@ import ./ink
 import ./keys
 import ./memorial
 import ./menu
+import ./save_file { SaveFile }
 
 // The smallest window that has room for any memorial in full.
 const min_columns = 80
@@ -18,15 +19,16 @@ const min_rows = 20
 // A screen this wide has room for the memorial beside the scroll.
 const wide_columns = 120
 
+const not_saved = "Not saved."
 const quit_question = "Quit and lose your chains? y quits, any other key goes back."
 const size_request = "Enlarge the window to at least {min_columns} by {min_rows}."
 
 // This runs again after every key, so it changes the state only inside a handler.
-pub fn show(edit app: App) {
+pub fn show(edit app: App, file: SaveFile?) {
   ui.with_size((columns, rows) => {
     has_room = columns >= min_columns and rows >= min_rows
     ui.intercept_keys(event => {
-      outcome = keys.intercept(edit app, event, has_room)
+      outcome = keys.intercept(edit app, file, event, has_room)
       if outcome is :quits { ui.quit() }
       outcome is not :passed_on
     })
@@ -40,7 +42,8 @@ pub fn show(edit app: App) {
 fn covered_screen(edit app: App) {
   ui.column(width: :fixed(min_columns), height: :fixed(min_rows), () => current_screen(edit app))
   ui.overlay(:top_left, width: :fill, height: :fill, () => {
-    ui.text(if app.is_asking_to_quit { quit_question } else { size_request })
+    warning = if app.saving is :failed(_) { "{not_saved} " } else { "" }
+    ui.text(if app.is_asking_to_quit { "{warning}{quit_question}" } else { size_request })
   })
 }
 
@@ -63,7 +66,7 @@ fn current_screen(edit app: App) {
 
 // The last row of every screen says which keys work, after a warning if the last save failed.
 fn key_line(app: App, usual_keys: Str) {
-  warning = if app.saving is :failed(_, _) { " Not saved. " } else { "" }
+  warning = if app.saving is :failed(_) { " {not_saved} " } else { "" }
   ui.row(height: :fixed(1), () => {
     ui.label(warning, style: ink.refusal)
     ui.with_size((columns, _) => {

@@ -29,7 +29,7 @@ fn Player.new(size: (Int, Int) = (80, 24), cemetery: u32 = 1) -> Player {
 // Returns the text on the screen after the keys.
 fn Player.press(edit self, keys: Str) -> Text {
   @session.send_keys(keys)
-  @session.render((edit provider) => with ui.View = edit provider { show(edit @app) }).text()
+  @session.render((edit provider) => with ui.View = edit provider { show(edit @app, none) }).text()
 }
 
 fn Player.selected(self) -> read Life { @app.people()[@app.scroll.selected()] }
@@ -709,7 +709,7 @@ test "after a failed save, every screen's last row says so, and has no word cut 
   for columns in 80..=95 {
     usual = copy player.resize((columns, 20))
     var failing = copy player
-    failing.app.saving = :failed(player.app.to_save(), kept: none)
+    failing.app.saving = :failed(player.app.to_save())
     warned = failing.press("")
     expect warned.lines()[..19] == usual.lines()[..19] and not usual.contains("Not saved.")
 
@@ -767,6 +767,14 @@ test "in a small window, all of the request and the question can be read, and y 
   expect unwrapped(player.press("q")) == question
   _ = player.press("y")
   expect player.session.has_quit()
+}
+
+test "after a failed save, the question in a small window says so too" {
+  var player = Player.new()
+  _ = player.press("h\r")
+  player.app.saving = :failed(player.app.to_save())
+  expect unwrapped(player.resize((30, 10))) == request
+  expect unwrapped(player.press("q")) == "Not saved. {question}"
 }
 
 test "the smallest windows show eight stays in full, at every zoom" {
