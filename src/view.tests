@@ -326,6 +326,12 @@ fn Player.mark_named(edit self, names: [Str]) {
   }
 }
 
+fn Player.mark_born(edit self, name: Str, born: Int) {
+  life = @app.people().first_where(life => life.name() == name and life.born == born)
+    else panic("they're buried here")
+  @mark_named(["{name} {born}–{life.died}"])
+}
+
 test "a hint shows the way on, even if going back through the chain would be shorter" {
   var player = Player.new()
   player.mark_named(["Matthew Dunwood 1843–1918", "Sarah Hartwell 1797–1856"])
@@ -872,6 +878,37 @@ test "the menu has room for every story, however short the window" {
   screen = player.press("m")
   for story in stories.all { expect screen.contains(story.title) }
   expect unwrapped(screen).contains("by word of mouth?")
+}
+
+// Returns what follows the trade in The Buried Bell's row on the menu.
+fn Player.bell_row(edit self) -> Text {
+  (_, rest) = @press("m").cut_text("to the last projectionist")
+  (rest else panic("the trade is cut short")).lines()[0].trim_end()
+}
+
+test "The Buried Bell's row has its trade in full, and a gap before the result" {
+  var player = Player.new(each((80, 20), (80, 24), (200, 50)))
+  _ = player.press("m{down.repeat(6)}\r")
+  var afresh = copy player
+  _ = player.press("\r{"h\r".repeat(7)}")
+  expect player.bell_row().ends_with(" done in 8, not 7")
+
+  for (name, born) in [
+    ("Lettice Sandcombe", 1585),
+    ("Mercy Goldwood", 1637),
+    ("Isabel Caldwood", 1606),
+    ("Dorcas Goldwood", 1646),
+    ("Edith Blacklow", 1646),
+    ("Hugh Bramley", 1716),
+    ("Harriet Kestden", 1798),
+    ("Eliza Hollcombe", 1871),
+    ("Albert Larkcombe", 1912),
+    ("Alfred Marlow", 1942),
+  ] {
+    afresh.mark_born(name, born)
+  }
+
+  expect afresh.bell_row().ends_with(" done in 10, not 7")
 }
 
 test "a key that comes with a resize goes by the new size" {
