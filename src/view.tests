@@ -911,6 +911,66 @@ test "The Buried Bell's row has its trade in full, and a gap before the result" 
   expect afresh.bell_row().ends_with(" done in 10, not 7")
 }
 
+// Marks whoever could hear the story soonest, of those who would have twenty years to pass it on.
+fn dawdle(edit app: App) {
+  attempt = app.attempt()
+  (person, _) = List
+      .filled_by(attempt.people().size, person => person)
+      .filter_map(person => attempt.chance_for(person).map(scene => (person, scene.year)))
+      .filter(((person, year)) => attempt.life(person).died >= year + 20)
+      .min_by(((person, year)) => (year, -attempt.life(person).died))
+    else panic("someone could hear it")
+  app.look_through(:everyone)
+  app.scroll.select(person)
+  app.mark()
+}
+
+fn Player.check_row(edit self, result: Str) {
+  challenge = copy @app.attempt().challenge
+  year = challenge.story.event.year
+  trade = "to the last {places.site(challenge.story.last_of).job}"
+  for size in [(80, 20), (80, 24), (81, 21), (200, 50)] {
+    @session.resize(size)
+    row = @press("m").lines().first_where(line => line.contains("  {challenge.story.title}  "))
+      else panic("every story has a row")
+    if @app.bests[@app.story] is some(best) and best.chain.size > 99 {
+      expect row.trim_end().ends_with(" {result}")
+    } else {
+      expect unwrapped(row) == "{year} {challenge.story.title} {trade} {result}"
+    }
+  }
+}
+
+test "every row of the menu has all of its words, and a gap before any result" {
+  set_time_limit(120s)
+  var start = Player.new(), sizes = Set<Int>()
+  for story, challenge in copy start.app.cemetery.challenges {
+    start.app.story = story
+    shortest = challenge.shortest.size
+    start.check_row("{shortest} people")
+    var unaided = copy start, dawdler = copy start
+    _ = unaided.press("\r")
+    _ = unaided.mark_all(challenge.shortest)
+    unaided.check_row("★ done in {shortest}")
+
+    // Only the older stories have years enough for a hundred people.
+    for marked in if challenge.story.event.year < 1700 { [0, 2, 10, 100] } else { [0, 2, 10, 20] } {
+      while dawdler.app.attempt().chain.size < marked { dawdle(edit dawdler.app) }
+      if marked > 0 { dawdler.check_row("{marked} marked") }
+      var player = copy dawdler
+      _ = player.press("\r")
+      while player.app.attempt().hint() is some(:next(..)) { _ = player.press("h\r") }
+      size = player.app.attempt().chain.size
+      player.check_row(
+        if size == shortest { "{size} with hints" } else { "done in {size}, not {shortest}" }
+      )
+      sizes.add("{size}".size)
+    }
+  }
+
+  expect sizes == Set.of([1, 2, 3])
+}
+
 test "a key that comes with a resize goes by the new size" {
   var player = Player.new((80, 20))
   _ = player.press(each(ways_to_each_screen))
