@@ -45,6 +45,7 @@
 - The ☆ beside a name doesn't depend on your chain, so that person may not be able to learn the story in time. The ● and ☆ beside a stay count any year together, at any age.
 - A story changes when someone is marked, dropped or taken back, or when its chain becomes hinted. A refused mark or drop, a second hint and u on an empty chain change nothing, so an empty chain stays hinted after u.
 - An ending draws one chain if mine has the same people as the shortest, in the same order.
+- Every row of the menu has a gap before its result, and no word cut short, except that the trade may be cut for a best of over 99 people.
 - If a save has a finished chain that beats its best, which only an edited one can, that chain becomes the best.
 - q goes by the chains, hints and bests that the next start would find, whoever wrote them, and not by which story last changed. A hint that can't be saved makes it ask, even on an empty chain, except with `--no-save`.
 - Marking someone and taking them back counts as a change, so q then writes a missing save, or asks if it can't.

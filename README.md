@@ -141,5 +141,5 @@ That nobody has a stay before their birth or after their death is checked whenev
 - **The keys,** including that every story can be played to its end in four cemeteries, that the scroll is narrowed again after each mark, and that PgUp and PgDn skip no bar or memorial.
 - **Quitting,** with each ASCII key and the keys that move, on every kind of screen: that no single one but Ctrl-C ends a game with an unsaved chain or best, and that declining puts the screen back. So are the exit statuses.
 - **Saving,** on a simulated machine: restarts after q, Ctrl-C, a kill and a power cut, the story that the game opens on, each refusal, two games at once, and a disk error or a power cut at each step of a save. So are drawn sittings in which something else deletes, restores or damages the save, before a change or before q. The built game is also killed and restarted.
-- **How bests are shown:** the menu's rows, b, and the labels of an ending.
+- **How bests are shown:** b, the labels of an ending, and that each row of cemetery 1's menu has all of its words and a gap before its result.
 - **Resizing:** that every size up to 125 by 36 either shows a bar and eight stays in full or asks to be enlarged, and that every kind of screen comes back from a small window as it was.

@@ -13,9 +13,11 @@ pub fn show(edit app: App) {
   ui.with_size((_, rows) => page(edit app, margin: if rows >= rows_with_margins { 1 } else { 0 }))
 }
 
+// The stories have no margins at the sides, since the longest trade needs all of the width for a
+// result such as "done in 99, not 10".
 fn page(edit app: App, margin: Size) {
-  ui.column(width: :at_most(80), height: :fill, gap: 1, padding: (2, margin), () => {
-    ui.column(() => {
+  ui.column(width: :at_most(80), height: :fill, gap: 1, padding: (0, margin), () => {
+    ui.column(padding: (2, 0), () => {
       ui.label("W I T H I N   L I V I N G   M E M O R Y", style: ink.story)
       ui.label(
         "Eldermouth cemetery no. {app.cemetery.number}, where {app.people().size.with_commas()} are buried",
@@ -23,10 +25,13 @@ fn page(edit app: App, margin: Size) {
       )
     })
 
-    ui.text(
-      "Carry a story from someone who saw it to someone born long after, through as few people as you can. "
-        + "Teller and listener must share a home, a school or a trade in the same year. "
-        + "That must be after the year the teller learned it, and the listener must be at least {telling.remembering_age}."
+    ui.column(
+      padding: (2, 0),
+      () => ui.text(
+        "Carry a story from someone who saw it to someone born long after, through as few people as you can. "
+          + "Teller and listener must share a home, a school or a trade in the same year. "
+          + "That must be after the year the teller learned it, and the listener must be at least {telling.remembering_age}."
+      ),
     )
     app.story = ui.list(
       "stories",
@@ -34,17 +39,17 @@ fn page(edit app: App, margin: Size) {
       app.story,
       index => story_row(app.attempts[index], app.bests[index]),
     )
-    ui.text(question(app.attempt()), style: ink.speech)
+    ui.column(padding: (2, 0), () => ui.text(question(app.attempt()), style: ink.speech))
   })
 }
 
 fn story_row(attempt: Attempt, best: Attempt?) {
   challenge = attempt.challenge
   ui.row(() => {
-    ui.label(" {challenge.story.event.year}  {challenge.story.title}", width: :fixed(33))
+    ui.label("  {challenge.story.event.year}  {challenge.story.title}", width: :fixed(34))
     ui.label("to {advice.target_title(challenge)}", width: :fill)
     status = if best is some(finished) { outcome(finished) } else { progress(attempt) }
-    ui.label("{status} ")
+    ui.label(" {status} ")
   })
 }
 

@@ -912,14 +912,20 @@ test "The Buried Bell's row has its trade in full, and a gap before the result" 
 }
 
 // Marks whoever could hear the story soonest, of those who would have twenty years to pass it on.
-fn dawdle(edit app: App) {
+// If there's nobody left to try, it takes the last person back.
+fn dawdle(edit app: App, edit tried: Set<Person>) {
   attempt = app.attempt()
   (person, _) = List
       .filled_by(attempt.people().size, person => person)
       .filter_map(person => attempt.chance_for(person).map(scene => (person, scene.year)))
-      .filter(((person, year)) => attempt.life(person).died >= year + 20)
-      .min_by(((person, year)) => (year, -attempt.life(person).died))
-    else panic("someone could hear it")
+      .filter(((person, year)) => not tried.has(person) and attempt.life(person).died >= year + 20)
+      .min_by(((person, year)) => (year, -attempt.life(person).died)) else {
+    expect not attempt.chain.is_empty()
+    app.take_back()
+    return
+  }
+
+  tried.add(person)
   app.look_through(:everyone)
   app.scroll.select(person)
   app.mark()
@@ -948,14 +954,14 @@ test "every row of the menu has all of its words, and a gap before any result" {
     start.app.story = story
     shortest = challenge.shortest.size
     start.check_row("{shortest} people")
-    var unaided = copy start, dawdler = copy start
+    var unaided = copy start, dawdler = copy start, tried = Set<Person>()
     _ = unaided.press("\r")
     _ = unaided.mark_all(challenge.shortest)
     unaided.check_row("★ done in {shortest}")
 
     // Only the older stories have years enough for a hundred people.
     for marked in if challenge.story.event.year < 1700 { [0, 2, 10, 100] } else { [0, 2, 10, 20] } {
-      while dawdler.app.attempt().chain.size < marked { dawdle(edit dawdler.app) }
+      while dawdler.app.attempt().chain.size < marked { dawdle(edit dawdler.app, edit tried) }
       if marked > 0 { dawdler.check_row("{marked} marked") }
       var player = copy dawdler
       _ = player.press("\r")
