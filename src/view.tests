@@ -590,6 +590,17 @@ test "x refuses to break the chain, says where it would break, and changes nothi
   expect player.marked() == ["Matthew Dunwood", "Nora Kestwell", "Ernest Oakhurst"]
 }
 
+test "a refusal to drop someone tells namesakes apart" {
+  var player = Player.new(cemetery: 9)
+  player.mark_born("Abigail Bramwell", 1840)
+  player.mark_born("Martha Blackfield", 1865)
+  player.mark_born("Abigail Caldmore", 1850)
+  refusal = player.press("cx").lines()[22].trim()
+  expect refusal.contains("Abigail Bramwell couldn't")
+    and refusal.ends_with("tell Abigail Caldmore.")
+  expect player.marked().size == 3
+}
+
 test "x does nothing on the menu, the help, an ending or a best, or to someone who isn't marked" {
   var player = Player.new()
   _ = player.finish_with([matthew, ernest, nora])
