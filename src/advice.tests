@@ -1,3 +1,4 @@
+import random
 import ./model
 import ./samples { life, story, village }
 
@@ -105,4 +106,61 @@ test hint_after {
   [0, 1]    => "Try Ann to finish in 4, or step back with u to do better."
   [0, 3]    => "This is a dead end. Press u to take the last person back."
   [0, 2, 1] => "This is a dead end. Press u to take the last person back."
+}
+
+// No real name is longer than these, as names.tests checks.
+const given_names = ["Charlotte", "Elizabeth", "Catherine"]
+
+fn hamlet_of_namesakes(seed: u32) -> List<Life> {
+  var rng = random.new(seed), people = samples.hamlet(seed)
+  for person in 0..people.size {
+    people[person].given_name = given_names[rng.below(given_names.size)]
+    people[person].surname = "Nettlewood{person}"
+  }
+
+  people
+}
+
+// Returns each name in the sentence, with its surname if it has one there.
+fn names_in(sentence: Str) -> List<Text> {
+  var names = List<Text>()
+  for word in sentence.split_in(ascii_set(" ,.:")) {
+    if given_names.has(word) { names.push(word) }
+    if word.starts_with("Nettlewood") { names[names.size - 1].add(" {word}") }
+  }
+
+  names
+}
+
+test "a refusal to drop fits its row, and gives a surname exactly where the chain has a namesake" {
+  var longest = 0, surnames = Set<Int>()
+  for seed in 0..400 {
+    people = hamlet_of_namesakes(u32(seed))
+    challenge = Challenge.of(Frozen.of(people), story(u8(seed % 3))) else continue
+    for attempt in samples.continuations(Attempt.new(challenge)) {
+      order = attempt.chain.map(link => link.person)
+      names = order.map(person => {
+        name = people[person].given_name
+        is_shared = order.any(other => other != person and people[other].given_name == name)
+        if is_shared { "{name} Nettlewood{person}" } else { name }
+      })
+
+      for position in 0..order.size - 1 {
+        _ = attempt.without(position) catch gap {
+          refusal = why_needed(attempt, order[position], gap)
+          reached = model.years_learned(people, order[..position] + order[position + 1..]).size
+          at_gap = (names[..position] + names[position + 1..])[max(reached - 1, 0)..reached + 1]
+
+          // The selected person needn't be named.
+          named = names_in(refusal)
+          expect named == at_gap or named == [names[position]] + at_gap
+          longest = max(longest, " ✗ {refusal}".char_count())
+          surnames.add(at_gap.count(name => name.contains(" ")))
+          continue
+        }
+      }
+    }
+  }
+
+  expect longest <= 80 and surnames == Set.of([0, 1, 2])
 }
