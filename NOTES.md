@@ -1,8 +1,5 @@
 # Notes
 
-## Open questions
-- What should x do if the others couldn't pass the story on without that person? The next one may not be a witness, may never have met the one before, or may hear it too late to tell someone further on. Dropping would break rule 1 or 2, and removing more people would break rule 13. So for now x refuses, changes nothing, and names the first person who would no longer learn the story.
-
 ## Rules that must always hold
 1. A story passes only between two people who were at the same place in the same year.
 2. Nobody tells a story before learning it, and nobody learns one while too young to remember.
@@ -21,6 +18,7 @@
 15. The game refuses to start if it can't lock the save, as on a read-only disk, or in a read-only folder where that cemetery has never been played. `--no-save` still plays there.
 16. A game never writes over a save that something else has changed, and merges nothing. A missing save is written again, and a game's own failed write never blocks a later one.
 17. With saving on, q only quits without asking if the save then holds all my progress, or I have none.
+18. If the others couldn't pass the story on without the selected person, x refuses, changes nothing, and names where the chain would break.
 
 ## Other rules
 - A story is passed on only in a later year than it was learned, to someone who is at least seven. An age is the year less the year of birth, and a witness has to be seven too.
@@ -39,7 +37,7 @@
 - People keep their surnames when they marry. Those who were born elsewhere have no stays until they arrive at 19.
 - A story arrives with some truth in it by any shortest chain, and as a legend by a longer one.
 - A story stays within living memory until the last person in its chain dies, who may not be the target.
-- A journey names someone in full throughout if anyone else in it has their given name.
+- A journey names someone in full throughout if anyone else in it has their given name. So does a refusal to drop, which says "her" or "him" for the selected person if their name wouldn't fit in 80 columns.
 - Alt and a key counts as Esc and then that key.
 - Hints are free. One selects the next person on a best way on that has nobody twice, and never marks anyone. Any of several equally good people will do. At a dead end, it selects the end of the chain. A hint only looks at who could be marked next, so a drop counts as stepping back.
 - The ☆ beside a name doesn't depend on your chain, so that person may not be able to learn the story in time. The ● and ☆ beside a stay count any year together, at any age.

@@ -48,7 +48,7 @@ It needs a window of at least 80 columns by 20 rows. A smaller one only asks to 
 
 If you see that you didn't need someone, reach them with c and press x. The others stay in their order, and each hears the story at their first chance again, so their years may change. The scroll then shows everyone, with that person still selected. On the last person in your chain, x does just what u does.
 
-If the others couldn't pass the story on without that person, x changes nothing, and says where the chain would break.
+If the others couldn't pass the story on without that person, x changes nothing, and says where the chain would break. It names someone in full if anyone else in your chain has their given name.
 
 ### Bests and hints
 
@@ -137,7 +137,7 @@ That nobody has a stay before their birth or after their death is checked whenev
 - **That a memorial is drawn in full** at 80 and 120 columns, with 20 rows and with 24. That's tested for every life in cemetery 1, for the fullest in six others, and for eight stays and the longest name with every place and role.
 - **Where the bars, ■, ◆, ● and ☆ are drawn,** on hand-made lives.
 - **The words** of hints, refusals and the journey, and the reason why someone isn't a witness. The search, the hints and the refusals are also compared with a slow model, src/model.tests, in random cemeteries of six or seven lives. A journey's names, and the years that it ends with, are checked in such cemeteries too.
-- **x and c:** that x on the last person is the same as u in every way, who a refusal to drop names, when c widens the scroll, and where it goes if nobody is marked. Drops are also compared with the slow model.
+- **x and c:** that x on the last person is the same as u in every way, who a refusal to drop names, that it tells namesakes apart and fits its row, when c widens the scroll, and where it goes if nobody is marked. Drops are also compared with the slow model.
 - **The keys,** including that every story can be played to its end in four cemeteries, that the scroll is narrowed again after each mark, and that PgUp and PgDn skip no bar or memorial.
 - **Quitting,** with each ASCII key and the keys that move, on every kind of screen: that no single one but Ctrl-C ends a game with an unsaved chain or best, and that declining puts the screen back. So are the exit statuses.
 - **Saving,** on a simulated machine: restarts after q, Ctrl-C, a kill and a power cut, the story that the game opens on, each refusal, two games at once, and a disk error or a power cut at each step of a save. So are drawn sittings in which something else deletes, restores or damages the save, before a change or before q. The built game is also killed and restarted.

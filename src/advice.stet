@@ -1,6 +1,7 @@
 // What the game tells the player about their task, and about the person they've selected.
 import ./attempt { Attempt, Gap, Hint }
 import ./challenge { Challenge }
+import ./journey
 import ./lives { Life, Person }
 import ./places { site }
 import ./telling { Link, Scene, could_learn, could_tell, was_at }
@@ -52,15 +53,25 @@ fn no_listener(teller: Life, link: Link, listener: Life) -> Text {
   }
 }
 
+// What the narrowest window has left, after the ✗.
+const refusal_columns = 77
+
 pub fn why_needed(attempt: Attempt, person: Person, gap: Gap) -> Text {
-  listener = attempt.life(gap.listener).given_name
+  listener = name_in_chain(attempt, gap.listener)
   reason = if gap.teller is some(teller) {
-    "{attempt.life(teller).given_name} couldn't then tell {listener}"
+    "{name_in_chain(attempt, teller)} couldn't tell {listener}"
   } else {
     "{listener} would be first, and isn't a witness"
   }
 
-  "Can't drop {attempt.life(person).given_name}, since {reason}."
+  // The person is selected, so theirs is the name that can make way.
+  refusal = "Can't drop {name_in_chain(attempt, person)}: {reason}."
+  if refusal.char_count() <= refusal_columns { return refusal }
+  "Can't drop {attempt.life(person).sex.them}: {reason}."
+}
+
+fn name_in_chain(attempt: Attempt, person: Person) -> Text {
+  journey.short_name(attempt.people(), attempt.chain, attempt.life(person))
 }
 
 // A clue to the end of the chain: this person could tell the target, if they knew in time.

@@ -40,7 +40,7 @@ fn witnessing(life: Life, event: Scene) -> Text {
 }
 
 // A given name is enough, unless someone else in the chain has it too.
-fn short_name(people: [Life], chain: [Link], life: Life) -> Text {
+pub fn short_name(people: [Life], chain: [Link], life: Life) -> Text {
   bearers = chain.count(link => people[link.person].given_name == life.given_name)
   if bearers > 1 { life.name() } else { life.given_name }
 }

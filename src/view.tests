@@ -580,13 +580,13 @@ test "x refuses to break the chain, says where it would break, and changes nothi
   // Another story is the last to have changed, and the scroll is narrowed.
   _ = player.press("m{down}\r\rm{up}\rcc1")
   before = copy player.app
-  expect player.press("x").contains("✗ Can't drop Matthew, since Thomas couldn't then tell Nora.")
+  expect player.press("x").contains("✗ Can't drop Matthew: Thomas couldn't tell Nora.")
   expect not player.press(" ").contains("✗") and player.app == before
 
   _ = player.drop_named(thomas)
   expect player.app.to_save().last_changed == 0
   expect player.drop_named(matthew)
-    .contains("✗ Can't drop Matthew, since Nora would be first, and isn't a witness.")
+    .contains("✗ Can't drop Matthew: Nora would be first, and isn't a witness.")
   expect player.marked() == ["Matthew Dunwood", "Nora Kestwell", "Ernest Oakhurst"]
 }
 
@@ -596,8 +596,7 @@ test "a refusal to drop someone tells namesakes apart" {
   player.mark_born("Martha Blackfield", 1865)
   player.mark_born("Abigail Caldmore", 1850)
   refusal = player.press("cx").lines()[22].trim()
-  expect refusal.contains("Abigail Bramwell couldn't")
-    and refusal.ends_with("tell Abigail Caldmore.")
+  expect refusal == "✗ Can't drop Martha: Abigail Bramwell couldn't tell Abigail Caldmore."
   expect player.marked().size == 3
 }
 
