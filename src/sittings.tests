@@ -410,3 +410,35 @@ test "q writes no save if the game began with none, and nothing has changed" wit
     expect read_file(save) is none
   })
 }
+
+fn make_link(target: Path, at: Path) {
+  main_host()
+    .run_function(() => file_details.make_symlink(target, at) catch _ { panic("the name is free") })
+}
+
+test "a save that's a link is refused, wherever it leads" with scenarios {
+  set_time_limit(120s)
+  targets: List<Path> = ["beside.json", "../outside.json", "nothing.json"]
+  target = each(targets)
+  on_machine(() => {
+    good_saves = ["{folder}/beside.json", "/home/ann/outside.json"]
+    for path in good_saves { write_file(path, sound_save) }
+    make_link(target, at: "/home/ann/.within-living-memory/cemetery-1.json")
+    check_refusal("", "the save {save} is a link")
+    expect good_saves.all(path => read_file(path) == sound_save)
+  })
+}
+
+test "the folder of saves may be a link, or be reached through another" with scenarios {
+  set_time_limit(120s)
+  (given, real) = each(("linked", "a"), ("a/../f", "f"))
+  on_machine(() => {
+    write_file("a/cemetery-1.json", sound_save)
+    make_link("a", at: "linked")
+    var sitting = Sitting.new("--saves {given}")
+    expect not is_warning(sitting.press("{down}\r\r"))
+    sitting.quit()
+    var next = Sitting.new("--saves {real}")
+    expect has_row(next.press(""), "Elephant", "1 marked")
+  })
+}
