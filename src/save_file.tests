@@ -1,3 +1,4 @@
+import file_details
 import random { Rng }
 import system { FakeDisk }
 import extra/tui { Event }
@@ -242,4 +243,18 @@ test "q quits once the next start would have my progress, and only asks if it ca
   }
 
   for kind in Answer.all { expect answers.count(answer => answer == kind) >= 30 }
+}
+
+test "a save that becomes a link during play is left alone, and q doesn't trust it" {
+  file = SaveFile.open("saves", 1)
+  var app = begin(Cemetery.new(1), file)
+  before = on_disk()
+  io.rename(save_name, "saves/beside.json")
+  targets: List<Path> = ["beside.json", "nothing.json"]
+  file_details.make_symlink(each(targets), at: save_name)
+  expect not file.save_to_quit(edit app)
+
+  mark_one(edit app, file)
+  expect app.saving is :failed(_) and io.stat_no_follow(save_name)?.kind == :link
+  expect io.read("saves/beside.json") == before and not io.exists("saves/nothing.json")
 }
