@@ -1,5 +1,8 @@
 # Notes
 
+## Open questions
+- What should happen if the path goes on for more than one name after `..`, as in `--saves no/../f/g`? If no doesn't exist, the runtime still prints "Limits: denied a read…" before the refusal, and likewise for such a path in HOME or behind a link. Within its limits, the game can't tell that from `a/../f/g`, where a exists and f doesn't yet, without setting off the complaint. To be rid of it, either package.stet has to let the game read any file, or the game has to refuse to make both f and g. For now it does neither.
+
 ## Rules that must always hold
 1. A story passes only between two people who were at the same place in the same year.
 2. Nobody tells a story before learning it, and nobody learns one while too young to remember.
@@ -53,7 +56,7 @@
 - The folder of saves is only made at the start. If it's taken away during play, saving fails until it's back.
 - Removing a running game's lock file, or replacing its folder with a copy, lets a second game start. The first can't save while the second runs, and rule 16 holds for both.
 - A save is judged by its exact bytes, so one that has only been respaced counts as changed, and one that's put back as it was counts as the game's own. One that can't be read isn't written over.
-- The folder of saves may be a link, but a save that's a link out of that folder is refused as unreadable.
+- A lock file that's a link is refused, as a save is. If either becomes a link during play, it's left alone and saving fails.
 - With no home folder and neither option, the game refuses to start.
 - The question about quitting takes the place of the last row's list of keys. Declining puts the screen back as it was, with any hint or refusal. Even Ctrl-Z or a paste only takes the question away. A key that the terminal library can't read, such as the keypad's middle one, leaves it up.
 - In a window that's too small, the question takes the place of the request to enlarge it, and even Ctrl-Z does nothing. Either message is cut short if there's no room for all of it.

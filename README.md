@@ -58,7 +58,7 @@ Each story keeps its best: your finished chain with the fewest people. A tie onl
 
 Every change to a chain or a best is saved at once, and the game opens on the story that last changed. Each cemetery has its own save, such as cemetery-1.json, in ~/.within-living-memory or the folder that `--saves` names. To start a cemetery afresh, quit and delete that file.
 
-The game refuses to start, says why and ends with status 1 if it can't make the folder, if the save is damaged, another cemetery's, or can't be read or locked, or if another running game is using it. The save is left as it was. If saving fails during play, the last row begins "Not saved.", and each later change tries again.
+The game refuses to start, says why and ends with status 1 if it can't make the folder, if the save is a link, damaged, another cemetery's, or can't be read or locked, or if another running game is using it. The save is left as it was. The folder itself may be a link. If saving fails during play, the last row begins "Not saved.", and each later change tries again.
 
 A game only writes over the save that it last read or wrote, judged by its contents. If something else has put different contents there, such as a backup or another game, it leaves them alone and says "Not saved.", and play goes on. It merges nothing: quit to keep what's there, or delete the file to keep your own game. A missing save is simply written again, and one of the game's own failed writes never blocks a later one.
 
@@ -140,6 +140,6 @@ That nobody has a stay before their birth or after their death is checked whenev
 - **x and c:** that x on the last person is the same as u in every way, who a refusal to drop names, that it tells namesakes apart and fits its row, when c widens the scroll, and where it goes if nobody is marked. Drops are also compared with the slow model.
 - **The keys,** including that every story can be played to its end in four cemeteries, that the scroll is narrowed again after each mark, and that PgUp and PgDn skip no bar or memorial.
 - **Quitting,** with each ASCII key and the keys that move, on every kind of screen: that no single one but Ctrl-C ends a game with an unsaved chain or best, and that declining puts the screen back. So are the exit statuses.
-- **Saving,** on a simulated machine: restarts after q, Ctrl-C, a kill and a power cut, the story that the game opens on, each refusal, two games at once, and a disk error or a power cut at each step of a save. So are drawn sittings in which something else deletes, restores or damages the save, before a change or before q. The built game is also killed and restarted.
+- **Saving,** on a simulated machine: restarts after q, Ctrl-C, a kill and a power cut, the story that the game opens on, each refusal, two games at once, and a disk error or a power cut at each step of a save. So are drawn sittings in which something else deletes, restores or damages the save, before a change or before q. The built game is also killed and restarted, and given links and odd folders, to see that it refuses them in one line.
 - **How bests are shown:** b, the labels of an ending, and that each row of cemetery 1's menu has all of its words and a gap before its result.
 - **Resizing:** that every size up to 125 by 36 either shows a bar and eight stays in full or asks to be enlarged, and that every kind of screen comes back from a small window as it was.

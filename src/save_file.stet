@@ -1,5 +1,6 @@
 // A cemetery's save on disk. No other module uses files.
 import file_changes { Snapshot }
+import file_details
 import io
 import json
 import ./app { App }
@@ -17,14 +18,16 @@ pub fn SaveFile.open(folder: Path, number: u32) -> SaveFile {
     fail Refusal { reason: "the folder {folder} can't be made: {e.reason}" }
   }
 
-  // The lock has a file of its own, since each save puts a new file at `path`.
   path: Path = "{folder}/cemetery-{number}.json"
+  if is_link(path) { fail Refusal { reason: "the save {path} is a link" } }
+
+  // The lock has a file of its own, since each save puts a new file at `path`.
   lock_path: Path = "{folder}/.cemetery-{number}.lock"
   lock = take_lock(lock_path) catch e {
-    problem = if e.reason is :busy {
-      "is in use by another running game"
-    } else {
-      "can't be locked: {e.reason}"
+    problem = match e.reason {
+      :busy => "is in use by another running game"
+      :link => "can't be locked: {lock_path} is a link"
+      else => "can't be locked: {e.reason}"
     }
 
     fail Refusal { reason: "the save {path} {problem}" }
@@ -33,14 +36,37 @@ pub fn SaveFile.open(folder: Path, number: u32) -> SaveFile {
   SaveFile { path, lock_path, lock }
 }
 
-// A disk that can't be written for now is no reason to refuse a save that's already on it.
 fn make_folder(folder: Path) {
+  // make_folders would look at the folder above no/../f, and if `no` is missing, the runtime can't
+  // tell that it's on the way to the saves, and prints a complaint. Only f could need making.
+  if is_just_after_dots(folder) and not io.exists(folder) {
+    file_details.make_folder(folder, 0o777)
+  }
+
+  // A disk that can't be written for now is no reason to refuse a save that's already on it.
   io.make_folders(folder) catch e {
     if io.stat(folder)?.kind != :folder { fail e }
   }
 }
 
+fn is_just_after_dots(folder: Path) -> Bool {
+  text = folder.display()
+  names = text.split('/').filter(name => name is not "" | ".")
+  folder.name() is not none and names.get(names.size - 2) == ".."
+}
+
+// If the path can't be looked at, then opening it says why.
+fn is_link(path: Path) -> Bool {
+  (io.stat_no_follow(path)?.kind == :link) catch _ { false }
+}
+
+fn read_save(path: Path) -> Snapshot {
+  if is_link(path) { fail io.error(path, :link) }
+  file_changes.snapshot(path)
+}
+
 fn take_lock(path: Path) -> io.File {
+  if is_link(path) { fail io.error(path, :link) }
   file = io.open_to_write(path, durable: false)
   file.lock(0s)
   file
@@ -50,7 +76,7 @@ fn take_lock(path: Path) -> io.File {
 pub fn load(path: Path, cemetery: Cemetery) -> App {
   claim never uses files except [files.read]
 
-  found = file_changes.snapshot(path) catch e {
+  found = read_save(path) catch e {
     fail Refusal { reason: "the save {path} can't be read: {e.reason}" }
   }
 
@@ -134,10 +160,10 @@ fn SaveFile.write(self, contents: [u8], edit own_saves: List<List<u8>>) {
   claim if succeeds { own_saves.size == 1 and own_saves[0] == contents }
 
   // If someone has removed the lock's file, another game may have started on this save.
-  has_lock = io.stat(@lock_path) is some(lock) and lock.is_same_file(@lock.stat())
+  has_lock = io.stat_no_follow(@lock_path) is some(lock) and lock.is_same_file(@lock.stat())
   _new_lock: io.File? = if has_lock { none } else { take_lock(@lock_path) }
 
-  found = file_changes.snapshot(@path)
+  found = read_save(@path)
   if found.bytes is some(before) {
     if not own_saves.has(before) { fail io.error(@path, :changed) }
     own_saves = [before]
@@ -145,7 +171,7 @@ fn SaveFile.write(self, contents: [u8], edit own_saves: List<List<u8>>) {
 
   found.replace_if_unchanged(@path, contents) catch e {
     // A write can fail after it has replaced the old save.
-    left = file_changes.snapshot(@path) catch _ {
+    left = read_save(@path) catch _ {
       own_saves.push(contents)
       fail e
     }
