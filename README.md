@@ -105,7 +105,7 @@ A hint only considers adding to your chain as it stands. Dropping someone or tak
 - Whatever a save contains, every chain and best that's read from it keeps the rules above. Reading it writes nothing.
 - What a game saves is accepted when it's read back, with the same people, years, hints and bests. That the next start finds that save, and invents the same lives for it, is only tested.
 - A change only counts as saved once writing it has succeeded. That the screen waits for this, and says "Not saved." otherwise, is only tested.
-- A write only replaces a save that the game counts as its own, and adds nothing to those but what it's writing. Once it succeeds, no older save counts. That the game begins with just the save that it read, and that a failed write never blocks a later one, are only tested.
+- A write only replaces a save that the game counts as its own. At the start that's just the one that it read. Saving and q add nothing but what the game tries to write, and once a write succeeds, no older save counts. Which save counts after a failed write, and that the failure never blocks a later one, are only tested.
 
 **Quitting and small windows**
 

@@ -76,6 +76,13 @@ fn take_lock(path: Path) -> io.File {
 pub fn load(path: Path, cemetery: Cemetery) -> App {
   claim never uses files except [files.read]
 
+  // The game's own save is the one that it read, if there was one.
+  claim if succeeds {
+    any file_changes.snapshot(from) returned read_now {
+      from == path and result.own_saves.size <= 1 and result.own_saves.first() == read_now.bytes
+    }
+  }
+
   found = read_save(path) catch e {
     fail Refusal { reason: "the save {path} can't be read: {e.reason}" }
   }
@@ -107,9 +114,16 @@ pub spec fn SaveFile.has_kept(self, app: App) -> Bool {
   }
 }
 
+// Whatever else the game has read since `before`, only what it has written has become its own.
+spec fn adopts_nothing(app: App, before: App) -> Bool {
+  every own in app.own_saves {
+    before.own_saves.has(own) or own == json.encode(before.to_save()).bytes
+  }
+}
+
 // Saves everything, if anything has changed since the last try.
 pub fn SaveFile.save_changes(self, edit app: App) {
-  claim app.has_same_game(old app)
+  claim app.has_same_game(old app) and adopts_nothing(app, old app)
 
   // Afterwards, the game has either been saved as it stands, or is known not to have been.
   claim app.saving is :failed(_) or app.saving == :saved((old app).to_save())
@@ -122,7 +136,7 @@ pub fn SaveFile.save_changes(self, edit app: App) {
 
 // Saves the game, unless the save already holds its progress. Returns whether it's safe to quit.
 pub fn SaveFile.save_to_quit(self, edit app: App) -> Bool {
-  claim app.has_same_game(old app)
+  claim app.has_same_game(old app) and adopts_nothing(app, old app)
   claim if result { @has_kept(old app) or not (old app).has_progress() }
   claim result or app.saving is :failed(_)
 

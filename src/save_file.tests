@@ -36,6 +36,14 @@ test "nothing is written until something changes, even after a failure" {
   expect tried > after_opening and Fs.changes_tried == tried
 }
 
+test "a save makes few enough changes for the next two tests to fail each of them" {
+  file = SaveFile.open("saves", 1)
+  var app = begin(Cemetery.new(1), file)
+  before = Fs.changes_tried
+  mark_one(edit app, file)
+  expect Fs.changes_tried - before < 10
+}
+
 test "whichever step of a save fails, nothing counts as saved unless the next start would have it" {
   cemetery = Cemetery.new(1)
   file = SaveFile.open("saves", 1)
