@@ -64,6 +64,8 @@ A game only writes over the save that it last read or wrote, judged by its conte
 
 That rule has two limits. The game looks just before it writes, so an outside write at that same instant can still be lost. And if a write fails and the save can't then be read, the game can't tell which of the two it left, so it may count both as its own until a later write succeeds.
 
+If the folder's path comes back out of one that's missing and goes on for more than one name, as in `--saves no/../f/g`, the runtime prints "Limits: denied a read…" before the game's own refusal.
+
 With saving on, q first looks at the save. If that doesn't hold your chains, hints and bests as they stand, q tries to save them, by the same rule. Once they're there, it quits at once. Otherwise it asks, with "Not saved." in front. A game that began with no save, and in which nothing has changed, quits at once and writes none. With `--no-save`, q asks whenever there's anyone marked or any best.
 
 When q asks, y or Y quits, and any other key only takes the question away. Ctrl-C always ends the game at once, with status 130.
