@@ -5,17 +5,18 @@ import extra/tui
 import server/scenarios {
   HostProcess, becomes_true, main_host, read_file, run_command, start_command, write_file,
 }
+import ./key_codes { down, end, home, up }
 import ./main as program
+import ./screen_text { elephant, flood, menu_result, question }
 
 fn on_machine(scene: fn()) {
   scenarios.run(program.main, autostart: false, settings: ["HOME=/home/ann"], scene)
 }
 
-const folder = "/home/ann/.within-living-memory"
-const save = "/home/ann/.within-living-memory/cemetery-1.json"
-const question = "Quit and lose your chains?"
-const up = "\x1b[A"
-const down = "\x1b[B"
+const folder: Path = "/home/ann/.within-living-memory"
+const save_path: Path = "{folder}/cemetery-1.json"
+const save = save_path.display()
+const lock = "{folder.display()}/.cemetery-1.lock"
 
 // `pane` has been given the first `seen` bytes of the game's output.
 type Sitting { game: HostProcess, pane: tui.Pane, seen: Size = 0 }
@@ -42,7 +43,7 @@ fn Sitting.press(edit self, keys: Str) -> Text {
 
 // Goes down the possible listeners until it comes to this one, and marks them.
 fn Sitting.tell(edit self, name: Str) -> Text {
-  var screen = @press("\x1b[H")
+  var screen = @press(home)
   while not screen.contains("── {name} of") { screen = @press(down) }
   @press("\r")
 }
@@ -52,9 +53,15 @@ fn Sitting.quit(self, keys: Str = "q") {
   expect @game.wait_for_exit(1s) == 0
 }
 
-fn has_row(menu: Str, title: Str, status: Str) -> Bool {
-  menu.lines().any(line => line.contains(title) and line.trim().ends_with(status))
+// Returns what follows "Not saved." in the last row, or none if the screen doesn't say that at all.
+fn after_warning(screen: Str) -> Text? {
+  if not screen.contains("Not saved.") { return none }
+  screen.lines()[23].trim().strip_prefix("Not saved.  ") else panic("it begins the last row")
 }
+
+// The keys that each screen still has room to list after "Not saved."
+const scroll_keys = "Tab narrow  Enter mark  u undo  x drop  h hint  m menu  ? help"
+const ending_keys = "↑↓ read  s the shortest journey  u undo  Enter next story  q quit"
 
 // A hint finds Matthew, and taking him back forgets it.
 const mark_matthew = "\rh\ru\r"
@@ -77,7 +84,7 @@ test "chains are there at the next start, however the game ended" with scenarios
     scenarios.wait(1s)
     var next = Sitting.new()
     menu = next.press("")
-    expect has_row(menu, "Flood", "2 marked") and has_row(menu, "Elephant", "1 marked")
+    expect menu_result(menu, flood) == "2 marked" and menu_result(menu, elephant) == "1 marked"
     expect next.press("\r").contains("The Elephant at the Inn must reach")
     expect next.press("m{up}\r").contains("Matthew 1852 → Ernest 1903 → ?")
 
@@ -96,8 +103,8 @@ test "a best outlasts its chain, in the folder that --saves names" with scenario
     expect read_file("my/saves/cemetery-1.json") is not none and read_file(save) is none
 
     var next = Sitting.new("--saves my/saves")
-    expect has_row(next.press(""), "Flood", "done in 4, not 3")
-    expect next.press("b\x1b[F").contains("1942, ")
+    expect menu_result(next.press(""), flood) == "done in 4, not 3"
+    expect next.press("b{end}").contains("1942, ")
     expect next.press("u\x1b\r").contains("0 marked, shortest 3")
   })
 }
@@ -112,7 +119,7 @@ test "a chain is still hinted after a restart, even an empty one" with scenarios
     _ = next.tell("Nora Kestwell")
     ending = next.press("t\r")
     expect ending.contains("Your chain, with hints") and not ending.contains("The shortest")
-    expect has_row(next.press("m"), "Flood", "3 with hints")
+    expect menu_result(next.press("m"), flood) == "3 with hints"
   })
 }
 
@@ -128,7 +135,7 @@ test "a drop is saved, and leaves the best as it was" with scenarios {
     scenarios.wait(1s)
 
     var next = Sitting.new()
-    expect has_row(next.press(""), "Flood", "done in 4, not 3")
+    expect menu_result(next.press(""), flood) == "done in 4, not 3"
     best = next.press("b")
     expect ["Matthew", "Ernest", "Nora", "Elsie"].all(name => best.contains(name))
     expect best.lines()[..23] == ending.lines()[..23]
@@ -155,7 +162,7 @@ test "a save in the first format can be read" with scenarios {
   on_machine(() => {
     write_file(save, sound_save)
     var sitting = Sitting.new()
-    expect has_row(sitting.press(""), "Flood", "3 with hints")
+    expect menu_result(sitting.press(""), flood) == "3 with hints"
     expect sitting.press("\r").contains("Matthew 1852 → Nora 1904 → ?")
   })
 }
@@ -215,16 +222,14 @@ test "a save is used by one game at a time" with scenarios {
   })
 }
 
-const unsaved_keys = "Not saved.  Tab narrow  Enter mark  u undo  x drop  h hint  m menu  ? help"
-
 // Marks Matthew, and then Ernest when the disk has begun to fail.
 fn sitting_that_failed(fault: scenarios.DiskFault) -> Sitting {
   var sitting = Sitting.new()
-  expect not sitting.press(mark_matthew).contains("Not saved.")
+  expect after_warning(sitting.press(mark_matthew)) is none
   scenarios.set_disk_fault(fault)
   screen = sitting.tell("Ernest Oakhurst")
   expect screen.contains("Matthew 1852 → Ernest 1903 → ?")
-  expect screen.lines()[23].trim() == unsaved_keys
+  expect after_warning(screen) == scroll_keys
   expect sitting.press("q").contains(question)
   sitting
 }
@@ -244,8 +249,8 @@ test "the next change tries again, and saves everything" with scenarios {
   on_machine(() => {
     var first = sitting_that_failed(:full)
     scenarios.set_disk_fault(:ok)
-    expect first.press("n{down}").contains("Not saved.")
-    expect not first.tell("Nora Kestwell").contains("Not saved.")
+    expect after_warning(first.press("n{down}")) == scroll_keys
+    expect after_warning(first.tell("Nora Kestwell")) is none
     first.quit()
     var next = Sitting.new()
     expect next.press("\r").contains("Matthew 1852 → Ernest 1903 → Nora 1904 → ?")
@@ -262,7 +267,7 @@ test "a drop that can't be saved says so, and q asks" with scenarios {
     scenarios.set_disk_fault(:full)
     screen = sitting.press("x")
     expect screen.contains("Matthew 1852 → Nora 1904 → ?")
-    expect screen.lines()[23].trim() == unsaved_keys
+    expect after_warning(screen) == scroll_keys
     expect sitting.press("q").contains(question)
   })
 }
@@ -276,7 +281,7 @@ test "a change isn't shown until it has been saved" with scenarios {
     expect sitting.press("\r").contains("0 marked")
     scenarios.wait(10s)
     screen = sitting.press("")
-    expect screen.contains("1 marked") and not screen.contains("Not saved.")
+    expect screen.contains("1 marked") and after_warning(screen) is none
   })
 }
 
@@ -288,10 +293,10 @@ test "a folder that has become read-only can still be played, by one game" with 
   set_time_limit(120s)
   on_machine(() => {
     Sitting.new().quit("\r\rq")
-    make_read_only("/home/ann/.within-living-memory")
+    make_read_only(folder)
     var sitting = Sitting.new()
-    expect has_row(sitting.press(""), "Flood", "1 marked")
-    expect sitting.press("\ru").contains("Not saved.")
+    expect menu_result(sitting.press(""), flood) == "1 marked"
+    expect after_warning(sitting.press("\ru")) == scroll_keys
     check_refusal("", "the save {save} is in use by another running game")
     check_refusal("42", "the save {folder}/cemetery-42.json can't be locked: access is denied")
     Sitting.new("42 --no-save").quit()
@@ -303,13 +308,13 @@ test "a game whose lock was removed goes on saving, but not over another running
   set_time_limit(120s)
   on_machine(() => {
     var first = Sitting.new()
-    scenarios.remove_file("{folder}/.cemetery-1.lock")
-    expect not first.press("\rh\r").contains("Not saved.")
+    scenarios.remove_file(lock)
+    expect after_warning(first.press("\rh\r")) is none
 
     var second = Sitting.new()
     expect second.press("\rh\r").contains("2 marked")
     before = read_file(save)
-    expect first.press("u").contains("Not saved.") and read_file(save) == before
+    expect after_warning(first.press("u")) == scroll_keys and read_file(save) == before
   })
 }
 
@@ -319,8 +324,6 @@ fn move_folder(from: Path, to: Path) {
 
 fn saved_text() -> Text { read_file(save) else panic("there's a save") }
 
-fn is_warning(screen: Str) -> Bool { screen.lines()[23].trim().starts_with("Not saved.") }
-
 test "a game leaves another game's best alone, even once its lock is gone" with scenarios {
   set_time_limit(240s)
   is_folder_replaced = each(true, false)
@@ -329,24 +332,26 @@ test "a game leaves another game's best alone, even once its lock is gone" with 
     _ = first.press(mark_matthew)
     if is_folder_replaced {
       contents = saved_text()
-      move_folder("/home/ann/.within-living-memory", "/home/ann/old")
+      move_folder(folder, "/home/ann/old")
       write_file(save, contents)
-      write_file("{folder}/.cemetery-1.lock", "")
+      write_file(lock, "")
     } else {
-      scenarios.remove_file("{folder}/.cemetery-1.lock")
+      scenarios.remove_file(lock)
     }
 
-    expect not is_warning(first.tell("Ernest Oakhurst"))
+    expect after_warning(first.tell("Ernest Oakhurst")) is none
     Sitting.new().quit("{down}\r{"h\r".repeat(5)}q")
     theirs = saved_text()
     screen = first.press("u")
-    expect screen.contains("Matthew 1852 → ?") and is_warning(screen) and saved_text() == theirs
+    expect screen.contains("Matthew 1852 → ?")
+      and after_warning(screen) == scroll_keys
+      and saved_text() == theirs
     expect first.press("q").contains(question)
     first.quit("y")
 
     var next = Sitting.new()
     menu = next.press("")
-    expect has_row(menu, "Flood", "2 marked") and has_row(menu, "Elephant", "5 with hints")
+    expect menu_result(menu, flood) == "2 marked" and menu_result(menu, elephant) == "5 with hints"
   })
 }
 
@@ -357,10 +362,10 @@ test "a backup that's restored during play is left alone, until it's deleted" wi
     var first = Sitting.new()
     _ = first.press(mark_matthew)
     write_file(save, backup)
-    expect is_warning(first.tell("Ernest Oakhurst")) and saved_text() == backup
+    expect after_warning(first.tell("Ernest Oakhurst")) == scroll_keys and saved_text() == backup
 
     scenarios.remove_file(save)
-    expect not is_warning(first.tell("Nora Kestwell"))
+    expect after_warning(first.tell("Nora Kestwell")) is none
     first.quit()
     var next = Sitting.new()
     expect next.press("\r").contains("Matthew 1852 → Ernest 1903 → Nora 1904 → ?")
@@ -374,10 +379,9 @@ test "q asks about a save that was replaced, and \"Not saved.\" stays if I decli
     var sitting = Sitting.new()
     _ = sitting.press(mark_matthew)
     write_file(save, backup)
-    asking = sitting.press("q")
-    expect is_warning(asking) and asking.contains(question)
-    expect sitting.press("n").lines()[23].trim() == unsaved_keys
-    expect is_warning(sitting.tell("Ernest Oakhurst")) and saved_text() == backup
+    expect after_warning(sitting.press("q")) == question
+    expect after_warning(sitting.press("n")) == scroll_keys
+    expect after_warning(sitting.tell("Ernest Oakhurst")) == scroll_keys and saved_text() == backup
   })
 }
 
@@ -392,14 +396,15 @@ test "q keeps a best whose save was deleted, or whose folder has come back" with
       _ = first.press("t\r")
       scenarios.remove_file(save)
     } else {
-      move_folder("/home/ann/.within-living-memory", "/home/ann/away")
-      expect first.press("t\rq").contains(question) and is_warning(first.press("n"))
-      move_folder("/home/ann/away", "/home/ann/.within-living-memory")
+      move_folder(folder, "/home/ann/away")
+      expect after_warning(first.press("t\rq")) == question
+      expect after_warning(first.press("n")) == ending_keys
+      move_folder("/home/ann/away", folder)
     }
 
     first.quit()
     var next = Sitting.new()
-    expect has_row(next.press(""), "Flood", "★ done in 3")
+    expect menu_result(next.press(""), flood) == "★ done in 3"
   })
 }
 
@@ -423,7 +428,7 @@ test "a save that's a link is refused, wherever it leads" with scenarios {
   on_machine(() => {
     good_saves = ["{folder}/beside.json", "/home/ann/outside.json"]
     for path in good_saves { write_file(path, sound_save) }
-    make_link(target, at: "/home/ann/.within-living-memory/cemetery-1.json")
+    make_link(target, at: save_path)
     check_refusal("", "the save {save} is a link")
     expect good_saves.all(path => read_file(path) == sound_save)
   })
@@ -436,9 +441,9 @@ test "the folder of saves may be a link, or be reached through another" with sce
     write_file("a/cemetery-1.json", sound_save)
     make_link("a", at: "linked")
     var sitting = Sitting.new("--saves {given}")
-    expect not is_warning(sitting.press("{down}\r\r"))
+    expect after_warning(sitting.press("{down}\r\r")) is none
     sitting.quit()
     var next = Sitting.new("--saves {real}")
-    expect has_row(next.press(""), "Elephant", "1 marked")
+    expect menu_result(next.press(""), elephant) == "1 marked"
   })
 }

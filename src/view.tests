@@ -2,20 +2,13 @@
 import random
 import ./cemetery { Cemetery }
 import ./inscription
+import ./key_codes { down, end, home, left, page_down, page_up, right, up }
 import ./lives { Life, Person }
 import ./places
+import ./screen_text { flood, menu_result, menu_row, question, unwrapped }
 import ./search
 import ./stories
 import ./telling { Link }
-
-const up = "\x1b[A"
-const down = "\x1b[B"
-const left = "\x1b[D"
-const right = "\x1b[C"
-const home = "\x1b[H"
-const end = "\x1b[F"
-const page_up = "\x1b[5~"
-const page_down = "\x1b[6~"
 
 type Player { app: App, session: ui.Session }
 
@@ -381,11 +374,10 @@ fn Player.finish_with(edit self, names: [Str]) -> Text {
 }
 
 // Reads the end of the Flood's row on the menu, and opens that story again.
-fn Player.flood_row(edit self) -> Text {
+fn Player.flood_result(edit self) -> Text {
   menu = @press("m")
   _ = @press("\r")
-  (_, rest) = menu.cut_text("to the last lamplighter")
-  (rest else panic("the Flood has a row")).lines()[0].trim()
+  menu_result(menu, flood)
 }
 
 test "the menu describes a story's best, whatever becomes of its chain" {
@@ -393,30 +385,30 @@ test "the menu describes a story's best, whatever becomes of its chain" {
   _ = player.finish_with([matthew, ernest, nora])
   for _ in 0..4 {
     _ = player.press("u")
-    expect player.flood_row() == "done in 4, not 3"
+    expect player.flood_result() == "done in 4, not 3"
   }
 
   ending = player.finish_with([matthew, harold])
   expect ending.contains("Your chain  ") and ending.contains("The shortest  ")
-  expect player.flood_row() == "★ done in 3"
+  expect player.flood_result() == "★ done in 3"
 
   _ = player.press("uu")
   _ = player.finish_with([ernest, nora])
-  expect player.flood_row() == "★ done in 3"
+  expect player.flood_result() == "★ done in 3"
 }
 
 test "hints earn no ★, though a shorter chain with them beats a longer one without" {
   var player = Player.new()
   _ = player.finish_with([matthew, ernest, nora])
   _ = player.press("uuuh\rh\r")
-  expect player.flood_row() == "3 with hints"
+  expect player.flood_result() == "3 with hints"
 
   _ = player.press("uuu")
   _ = player.finish_with([matthew, ernest])
-  expect player.flood_row() == "★ done in 3"
+  expect player.flood_result() == "★ done in 3"
 
   expect player.press("uuh\rh\r").contains("Your chain, with hints")
-  expect player.flood_row() == "★ done in 3"
+  expect player.flood_result() == "★ done in 3"
 }
 
 test "b shows the best as an ending that can only be read, and returns to the same row" {
@@ -469,12 +461,12 @@ test "a tie takes the place of a hinted best only if it has no hints itself" {
   _ = player.finish_with([nora])
   _ = player.press("uu")
   _ = player.finish_with([ernest])
-  expect player.flood_row() == "3 with hints"
+  expect player.flood_result() == "3 with hints"
   expect player.best_ending().contains("Matthew told Nora Kestwell")
 
   _ = player.press("uuu")
   _ = player.finish_with([matthew, ernest])
-  expect player.flood_row() == "★ done in 3"
+  expect player.flood_result() == "★ done in 3"
   expect player.press("mb" + end).contains("Matthew told Ernest Oakhurst")
 }
 
@@ -546,7 +538,7 @@ test "after a drop, the others hear the story at their first chance" {
   expect player.press("").contains(" Matthew 1852 → Nora 1904 → Ernest 1905 → Harold 1917 → ?")
   expect player.drop_named(nora).contains(" Matthew 1852 → Ernest 1903 → Harold 1917 → ?")
   expect player.drop_named(ernest).contains(" Matthew 1852 → Harold 1890 → ?")
-  expect player.press("t\r" + end).contains("1962, ") and player.flood_row() == "★ done in 3"
+  expect player.press("t\r" + end).contains("1962, ") and player.flood_result() == "★ done in 3"
 }
 
 test "a hinted chain stays hinted when its first person is dropped" {
@@ -556,7 +548,7 @@ test "a hinted chain stays hinted when its first person is dropped" {
   expect player.press("").contains(" Thomas 1852 → Matthew 1853 → Nora 1904 → ?")
   expect player.drop_named(thomas).contains(" Matthew 1852 → Nora 1904 → ?")
   _ = player.press("t\r")
-  expect player.flood_row() == "3 with hints"
+  expect player.flood_result() == "3 with hints"
 }
 
 test "on the last person, x does what u does, and so on the only one it forgets a hint" {
@@ -570,7 +562,7 @@ test "on the last person, x does what u does, and so on the only one it forgets 
   expect player.press("x") == undoing.press("u") and player.app == undoing.app
 
   _ = player.finish_with([nora])
-  expect player.flood_row() == "★ done in 3"
+  expect player.flood_result() == "★ done in 3"
 }
 
 test "x refuses to break the chain, says where it would break, and changes nothing" {
@@ -620,8 +612,6 @@ test "the help covers the game until it's closed" {
   expect player.press("?").contains("Reading the scroll")
   expect player.press("\r").contains("0 marked")
 }
-
-const question = "Quit and lose your chains? y quits, any other key goes back."
 
 fn Player.marked(self) -> List<Text> {
   @app.attempt().chain.map(link => @app.people()[link.person].name())
@@ -765,8 +755,6 @@ fn Player.resize(edit self, size: (Int, Int)) -> Text {
   @press("")
 }
 
-fn unwrapped(screen: Str) -> Text { screen.words().list().join(" ") }
-
 test "a small window asks for a larger one, and the game waits where it was" {
   var player = Player.new()
   before = player.press("h\r")
@@ -890,18 +878,13 @@ test "the menu has room for every story, however short the window" {
   expect unwrapped(screen).contains("by word of mouth?")
 }
 
-// Returns what follows the trade in The Buried Bell's row on the menu.
-fn Player.bell_row(edit self) -> Text {
-  (_, rest) = @press("m").cut_text("to the last projectionist")
-  (rest else panic("the trade is cut short")).lines()[0].trim_end()
-}
-
 test "The Buried Bell's row has its trade in full, and a gap before the result" {
   var player = Player.new(each((80, 20), (80, 24), (200, 50)))
+  (bell, trade) = ("The Buried Bell", "to the last projectionist")
   _ = player.press("m{down.repeat(6)}\r")
   var afresh = copy player
   _ = player.press("\r{"h\r".repeat(7)}")
-  expect player.bell_row().ends_with(" done in 8, not 7")
+  expect menu_row(player.press("m"), bell).ends_with("{trade} done in 8, not 7")
 
   for (name, born) in [
     ("Lettice Sandcombe", 1585),
@@ -918,7 +901,7 @@ test "The Buried Bell's row has its trade in full, and a gap before the result" 
     afresh.mark_born(name, born)
   }
 
-  expect afresh.bell_row().ends_with(" done in 10, not 7")
+  expect menu_row(afresh.press("m"), bell).ends_with("{trade} done in 10, not 7")
 }
 
 // Marks whoever could hear the story soonest, of those who would have twenty years to pass it on.
@@ -941,18 +924,18 @@ fn dawdle(edit app: App, edit tried: Set<Person>) {
   app.mark()
 }
 
-fn Player.check_row(edit self, result: Str) {
+// Checks the current story's whole row, in windows of several sizes.
+fn Player.check_row_at_each_size(edit self, result: Str) {
   challenge = copy @app.attempt().challenge
   year = challenge.story.event.year
   trade = "to the last {places.site(challenge.story.last_of).job}"
   for size in [(80, 20), (80, 24), (81, 21), (200, 50)] {
     @session.resize(size)
-    row = @press("m").lines().first_where(line => line.contains("  {challenge.story.title}  "))
-      else panic("every story has a row")
+    row = menu_row(@press("m"), challenge.story.title)
     if @app.bests[@app.story] is some(best) and best.chain.size > 99 {
-      expect row.trim_end().ends_with(" {result}")
+      expect row.ends_with(" {result}")
     } else {
-      expect unwrapped(row) == "{year} {challenge.story.title} {trade} {result}"
+      expect row == "{year} {challenge.story.title} {trade} {result}"
     }
   }
 }
@@ -963,21 +946,21 @@ test "every row of the menu has all of its words, and a gap before any result" {
   for story, challenge in copy start.app.cemetery.challenges {
     start.app.story = story
     shortest = challenge.shortest.size
-    start.check_row("{shortest} people")
+    start.check_row_at_each_size("{shortest} people")
     var unaided = copy start, dawdler = copy start, tried = Set<Person>()
     _ = unaided.press("\r")
     _ = unaided.mark_all(challenge.shortest)
-    unaided.check_row("★ done in {shortest}")
+    unaided.check_row_at_each_size("★ done in {shortest}")
 
     // Only the older stories have years enough for a hundred people.
     for marked in if challenge.story.event.year < 1700 { [0, 2, 10, 100] } else { [0, 2, 10, 20] } {
       while dawdler.app.attempt().chain.size < marked { dawdle(edit dawdler.app, edit tried) }
-      if marked > 0 { dawdler.check_row("{marked} marked") }
+      if marked > 0 { dawdler.check_row_at_each_size("{marked} marked") }
       var player = copy dawdler
       _ = player.press("\r")
       while player.app.attempt().hint() is some(:next(..)) { _ = player.press("h\r") }
       size = player.app.attempt().chain.size
-      player.check_row(
+      player.check_row_at_each_size(
         if size == shortest { "{size} with hints" } else { "done in {size}, not {shortest}" }
       )
       sizes.add("{size}".size)
