@@ -1,31 +1,13 @@
-// A Session runs the view with no terminal.
 import random
-import ./cemetery { Cemetery }
 import ./inscription
-import ./key_codes { down, end, home, left, page_down, page_up, right, up }
+import ./key_codes { down, end, every_key, home, left, page_down, page_up, right, up }
 import ./lives { Life, Person }
 import ./places
+import ./screen_tests/player { Player, ernest, harold, matthew, nora, thomas, ways_to_each_screen }
 import ./screen_text { flood, menu_result, menu_row, question, unwrapped }
 import ./search
 import ./stories
-import ./telling { Link }
-
-type Player { app: App, session: ui.Session }
-
-// Starts with the first story open.
-fn Player.new(size: (Int, Int) = (80, 24), cemetery: u32 = 1) -> Player {
-  var player = Player { app: App.new(Cemetery.new(cemetery)), session: ui.Session.new(size) }
-  _ = player.press("\r")
-  player
-}
-
-// Returns the text on the screen after the keys.
-fn Player.press(edit self, keys: Str) -> Text {
-  @session.send_keys(keys)
-  @session.render((edit provider) => with ui.View = edit provider { show(edit @app, none) }).text()
-}
-
-fn Player.selected(self) -> read Life { @app.people()[@app.scroll.selected()] }
+import ./telling
 
 test "the scroll runs from the first life to the last" {
   var player = Player.new()
@@ -44,16 +26,6 @@ test "a screen of any size can be drawn" {
       expect player.press(end).lines().size <= rows
     }
   }
-}
-
-// The life is taken from the challenge, since that's the one that the rules go by.
-fn Player.check_memorial(edit self, person: Person) {
-  screen = @press("")
-  life = @app.attempt().life(person)
-  expect @app.scroll.selected() == person
-  expect screen.contains(life.name()) and screen.contains("{life.born}–{life.died}")
-  if @app.scroll.zoom is not :memorials { expect screen.contains(inscription.heading(life)) }
-  for stay in life.stays { expect screen.contains(inscription.stay_line(stay)) }
 }
 
 test "every memorial shows all of its stays in full" {
@@ -222,20 +194,11 @@ test "a digit shows everyone who was at that place, and t still finds the target
   expect player.press("t").contains("The Lamp Office, lamplighter")
 }
 
-// Marks the people one after another, as if the player had scrolled to each.
-fn Player.mark_all(edit self, chain: [Link]) -> Text {
-  for link in chain {
-    @app.scroll.select(link.person)
-    _ = @press("\r")
-  }
-
-  @press("")
-}
-
 test "marking the shortest chain ends with its journey" {
   var player = Player.new((80, 60))
   challenge = copy player.app.attempt().challenge
-  screen = player.mark_all(challenge.shortest)
+  player.mark(player.names_in(challenge.shortest))
+  screen = player.press("")
   expect screen.contains("The Great Flood has reached") and screen.contains("No chain is shorter")
   expect screen.contains("1852, Quay School") and screen.contains("within living memory")
   expect player.press("s").contains("The shortest journey")
@@ -248,7 +211,8 @@ test "a longer chain is shown beside the shortest" {
   _ = player.press("\r")
   chain = search.shortest(challenge.people.value, player.app.attempt().chain, challenge.target)
     else panic("the eldest witness can reach the target")
-  screen = player.mark_all(chain[1..])
+  player.mark(player.names_in(chain[1..]))
+  screen = player.press("")
   expect screen.contains("Your chain has {chain.size} people, and the shortest has 3.")
   for link in chain + challenge.shortest {
     expect screen.contains(player.app.people()[link.person].name())
@@ -260,7 +224,8 @@ test "every story can be chosen, and solved by its shortest chain" {
   _ = player.press("m")
   for challenge in copy player.app.cemetery.challenges {
     expect player.press("\r").contains("{challenge.story.title} must reach")
-    expect player.mark_all(challenge.shortest).contains("No chain is shorter")
+    player.mark(player.names_in(challenge.shortest))
+    expect player.press("").contains("No chain is shorter")
     expect player.press("\r").contains("★ done in {challenge.shortest.size}")
   }
 }
@@ -306,28 +271,9 @@ test "a hint says when the chain has strayed" {
   expect player.press("\rh").contains("or step back with u to do better")
 }
 
-// Selects someone by the name and years on their memorial.
-fn Player.select_named(edit self, name: Str) {
-  person = @app.people().find_where(life => "{life.name()} {life.born}–{life.died}" == name)
-  @app.scroll.select(person else panic("they're buried here"))
-}
-
-fn Player.mark_named(edit self, names: [Str]) {
-  for name in names {
-    @select_named(name)
-    expect not @press("\r").contains("✗")
-  }
-}
-
-fn Player.mark_born(edit self, name: Str, born: Int) {
-  life = @app.people().first_where(life => life.name() == name and life.born == born)
-    else panic("they're buried here")
-  @mark_named(["{name} {born}–{life.died}"])
-}
-
 test "a hint shows the way on, even if going back through the chain would be shorter" {
   var player = Player.new()
-  player.mark_named(["Matthew Dunwood 1843–1918", "Sarah Hartwell 1797–1856"])
+  player.mark([matthew, "Sarah Hartwell 1797"])
   screen = player.press("h")
   name = player.selected().given_name
   expect screen.contains("Try {name} to finish in 6, or step back with u to do better.")
@@ -336,7 +282,7 @@ test "a hint shows the way on, even if going back through the chain would be sho
 
 test "it's a dead end if the only listeners are already in the chain" {
   var player = Player.new()
-  player.mark_named([thomas, "Reuben Goldwell 1796–1882", "Sophia Crowford 1790–1871"])
+  player.mark([thomas, "Reuben Goldwell 1796", "Sophia Crowford 1790"])
   expect player.press("h").contains("This is a dead end. Press u to take the last person back.")
   expect player.selected().name() == "Sophia Crowford"
 }
@@ -359,25 +305,6 @@ test "a chain is hinted from h until its witness is taken back" {
     _ = player.press(keys)
     expect player.app.attempt().is_hinted == is_hinted
   }
-}
-
-const thomas = "Thomas Langwell 1841–1897"
-const matthew = "Matthew Dunwood 1843–1918"
-const harold = "Harold Penhurst 1883–1972"
-const ernest = "Ernest Oakhurst 1896–1969"
-const nora = "Nora Kestwell 1897–1970"
-
-// Marks the people and then the target, and returns the ending.
-fn Player.finish_with(edit self, names: [Str]) -> Text {
-  @mark_named(names)
-  @press("t\r")
-}
-
-// Reads the end of the Flood's row on the menu, and opens that story again.
-fn Player.flood_result(edit self) -> Text {
-  menu = @press("m")
-  _ = @press("\r")
-  menu_result(menu, flood)
 }
 
 test "the menu describes a story's best, whatever becomes of its chain" {
@@ -478,7 +405,7 @@ fn Player.reach(edit self, keys: Str) -> Text {
 
 test "c steps back through the chain and round to its end, which is where it goes from outside" {
   var player = Player.new()
-  player.mark_named([matthew, ernest, nora])
+  player.mark([matthew, ernest, nora])
   before = player.app.to_save()
   for name in ["Ernest", "Matthew", "Nora"] { expect player.reach("c") == name }
   expect player.reach("tc") == "Nora" and player.app.to_save() == before
@@ -492,37 +419,31 @@ test "c finds the eldest witness if nobody is marked, and stays on a chain of on
     expect player.app.scroll.selected() == eldest
   }
 
-  player.mark_named([matthew])
+  player.mark([matthew])
   expect player.reach("c") == "Matthew" and player.app.lens is :listeners
 }
 
 test "c widens the scroll only if the person that it selects is hidden" {
   var player = Player.new()
-  player.mark_named([matthew, ernest, nora])
+  player.mark([matthew, ernest, nora])
   expect player.reach("\tc") == "Ernest" and player.app.lens is :met_target
   expect player.reach("c") == "Matthew" and player.app.lens is :everyone
 }
 
 test "opening a story goes to the end of its chain, whoever in it was selected" {
   var player = Player.new()
-  player.mark_named([matthew, ernest, nora])
+  player.mark([matthew, ernest, nora])
   expect player.reach(each("m\r", "cm\r", "ccm\r")) == "Nora"
 }
 
-// Presses x on someone, and leaves the scroll narrowed if they're on it.
 fn Player.drop_named(edit self, name: Str) -> Text {
-  @select_named(name)
-  if not name.starts_with(@selected().name()) {
-    _ = @press("\x1b")
-    @select_named(name)
-  }
-
+  @select(name)
   @press("x")
 }
 
 test "x drops the selected person, who stays selected among everyone" {
   var player = Player.new()
-  player.mark_named([matthew, ernest, nora])
+  player.mark([matthew, ernest, nora])
   screen = player.press(each("ccctcc", "\tc") + "x")
   expect screen.contains(" Matthew 1852 → Nora 1904 → ?") and screen.contains("2 marked")
   expect screen.contains("Everyone") and player.app.scroll.rows.size == player.app.people().size
@@ -534,7 +455,7 @@ test "x drops the selected person, who stays selected among everyone" {
 
 test "after a drop, the others hear the story at their first chance" {
   var player = Player.new()
-  player.mark_named([matthew, nora, ernest, harold])
+  player.mark([matthew, nora, ernest, harold])
   expect player.press("").contains(" Matthew 1852 → Nora 1904 → Ernest 1905 → Harold 1917 → ?")
   expect player.drop_named(nora).contains(" Matthew 1852 → Ernest 1903 → Harold 1917 → ?")
   expect player.drop_named(ernest).contains(" Matthew 1852 → Harold 1890 → ?")
@@ -544,7 +465,7 @@ test "after a drop, the others hear the story at their first chance" {
 test "a hinted chain stays hinted when its first person is dropped" {
   var player = Player.new()
   _ = player.press("h")
-  player.mark_named([thomas, matthew, nora])
+  player.mark([thomas, matthew, nora])
   expect player.press("").contains(" Thomas 1852 → Matthew 1853 → Nora 1904 → ?")
   expect player.drop_named(thomas).contains(" Matthew 1852 → Nora 1904 → ?")
   _ = player.press("t\r")
@@ -557,7 +478,7 @@ test "on the last person, x does what u does, and so on the only one it forgets 
   var undoing = copy player
   expect player.press("x") == undoing.press("u") and player.app == undoing.app
 
-  player.mark_named([matthew, nora])
+  player.mark([matthew, nora])
   undoing = copy player
   expect player.press("x") == undoing.press("u") and player.app == undoing.app
 
@@ -567,7 +488,7 @@ test "on the last person, x does what u does, and so on the only one it forgets 
 
 test "x refuses to break the chain, says where it would break, and changes nothing" {
   var player = Player.new()
-  player.mark_named([thomas, matthew, nora, ernest])
+  player.mark([thomas, matthew, nora, ernest])
 
   // Another story is the last to have changed, and the scroll is narrowed.
   _ = player.press("m{down}\r\rm{up}\rcc1")
@@ -579,14 +500,12 @@ test "x refuses to break the chain, says where it would break, and changes nothi
   expect player.app.to_save().last_changed == 0
   expect player.drop_named(matthew)
     .contains("✗ Can't drop Matthew: Nora would be first, and isn't a witness.")
-  expect player.marked() == ["Matthew Dunwood", "Nora Kestwell", "Ernest Oakhurst"]
+  expect player.marked() == [matthew, nora, ernest]
 }
 
 test "a refusal to drop someone tells namesakes apart" {
   var player = Player.new(cemetery: 9)
-  player.mark_born("Abigail Bramwell", 1840)
-  player.mark_born("Martha Blackfield", 1865)
-  player.mark_born("Abigail Caldmore", 1850)
+  player.mark(["Abigail Bramwell 1840", "Martha Blackfield 1865", "Abigail Caldmore 1850"])
   refusal = player.press("cx").lines()[22].trim()
   expect refusal == "✗ Can't drop Martha: Abigail Bramwell couldn't tell Abigail Caldmore."
   expect player.marked().size == 3
@@ -613,10 +532,6 @@ test "the help covers the game until it's closed" {
   expect player.press("\r").contains("0 marked")
 }
 
-fn Player.marked(self) -> List<Text> {
-  @app.attempt().chain.map(link => @app.people()[link.person].name())
-}
-
 test "q quits at once if everyone has been taken back" {
   var player = Player.new()
   _ = player.press("\ruq")
@@ -632,7 +547,7 @@ test "with someone marked, q asks first, and any answer but y only takes the que
   var player = Player.new()
   expect player.press("h\rhq").contains(question)
   expect not player.press("\r").contains(question)
-  expect player.marked() == ["Matthew Dunwood"] and player.selected().name() == "Nora Kestwell"
+  expect player.marked() == [matthew] and player.selected().name() == "Nora Kestwell"
   expect not player.press("qq").contains(question) and not player.session.has_quit()
   _ = player.press("qy")
   expect player.session.has_quit()
@@ -645,28 +560,6 @@ test "q asks about another story's finished chain, and Esc then leaves the help 
   screen = player.press("\x1b")
   expect screen.contains("Reading the scroll") and not screen.contains(question)
 }
-
-// What a terminal sends for each key but Ctrl-C, which main.tests covers.
-fn every_key() -> List<Text> {
-  List.filled_by(128, byte => "{Char(u8(byte))}").filter(key => key != "\x03")
-    + [up, down, left, right, home, end, page_up, page_down, "\x1b[Z", "\x1b[3~", "\x1bOP", "é"]
-}
-
-// Keys that mark someone in the open story, and lead to each kind of screen.
-const ways_to_each_screen = [
-  "\r",
-  "\r+" + down,
-  "\r-",
-  "h\rh",      // a hint
-  "\rt\r",     // a refusal
-  "h\rh\rcx",  // a refusal to drop someone
-  "\rm" + down,
-  "\rm" + down + "\r",  // another story, where nobody is marked
-  "\r?" + end,
-  "h\rh\rh\r" + down + down,  // partway through a journey
-  "h\rh\rh\rs" + end,
-  "h\rh\rh\ruuumb" + down,  // a best, with nobody marked any more
-]
 
 test "no single key ends a game in which someone is marked, on any screen" {
   var start = Player.new()
@@ -749,12 +642,6 @@ test "the help explains x and c, on a row each" {
 
 const request = "Enlarge the window to at least 80 by 20."
 
-// Returns the text on the screen at the new size.
-fn Player.resize(edit self, size: (Int, Int)) -> Text {
-  @session.resize(size)
-  @press("")
-}
-
 test "a small window asks for a larger one, and the game waits where it was" {
   var player = Player.new()
   before = player.press("h\r")
@@ -783,7 +670,7 @@ test "after a failed save, the question in a small window says so too" {
 
 test "the smallest windows show eight stays in full, at every zoom" {
   var player = Player.new(each((80, 20), (120, 20)))
-  player.select_named("George Bramley 1829–1898")
+  player.select("George Bramley 1829")
   expect player.selected().stays.size == 8
   player.session.send_keys(each("-", "", "+"))
   player.check_memorial(player.app.scroll.selected())
@@ -791,7 +678,7 @@ test "the smallest windows show eight stays in full, at every zoom" {
 
 test "beside the scroll, eight stays are inside a frame with four sides" {
   var player = Player.new((120, 20))
-  player.select_named("George Bramley 1829–1898")
+  player.select("George Bramley 1829")
   stone = player.press("")
     .lines()[3..18]
     .map(line => line.char_list()[70..].map(cell => "{cell}").join(""))
@@ -819,7 +706,7 @@ test "a window of any size either shows a bar and every stay in full, or asks to
   set_time_limit(120s)
   var player = Player.new()
   _ = player.press("\r\x1b")
-  player.select_named("George Bramley 1829–1898")
+  player.select("George Bramley 1829")
   person = player.app.scroll.selected()
   (zoom, bar) = each(("-", "▓"), ("", "━"), ("+", "━"))
   (key, message) = each(("", request), ("q", question))
@@ -886,21 +773,18 @@ test "The Buried Bell's row has its trade in full, and a gap before the result" 
   _ = player.press("\r{"h\r".repeat(7)}")
   expect menu_row(player.press("m"), bell).ends_with("{trade} done in 8, not 7")
 
-  for (name, born) in [
-    ("Lettice Sandcombe", 1585),
-    ("Mercy Goldwood", 1637),
-    ("Isabel Caldwood", 1606),
-    ("Dorcas Goldwood", 1646),
-    ("Edith Blacklow", 1646),
-    ("Hugh Bramley", 1716),
-    ("Harriet Kestden", 1798),
-    ("Eliza Hollcombe", 1871),
-    ("Albert Larkcombe", 1912),
-    ("Alfred Marlow", 1942),
-  ] {
-    afresh.mark_born(name, born)
-  }
-
+  afresh.mark([
+    "Lettice Sandcombe 1585",
+    "Mercy Goldwood 1637",
+    "Isabel Caldwood 1606",
+    "Dorcas Goldwood 1646",
+    "Edith Blacklow 1646",
+    "Hugh Bramley 1716",
+    "Harriet Kestden 1798",
+    "Eliza Hollcombe 1871",
+    "Albert Larkcombe 1912",
+    "Alfred Marlow 1942",
+  ])
   expect menu_row(afresh.press("m"), bell).ends_with("{trade} done in 10, not 7")
 }
 
@@ -949,7 +833,7 @@ test "every row of the menu has all of its words, and a gap before any result" {
     start.check_row_at_each_size("{shortest} people")
     var unaided = copy start, dawdler = copy start, tried = Set<Person>()
     _ = unaided.press("\r")
-    _ = unaided.mark_all(challenge.shortest)
+    unaided.mark(unaided.names_in(challenge.shortest))
     unaided.check_row_at_each_size("★ done in {shortest}")
 
     // Only the older stories have years enough for a hundred people.
