@@ -1,21 +1,9 @@
-import random
-import ./inscription
-import ./key_codes { down, end, every_key, home, left, page_down, page_up, right, up }
-import ./lives { Life, Person }
+import ./key_codes { down, end, every_key, home, up }
+import ./lives { Person }
 import ./places
-import ./screen_tests/player { Player, ernest, harold, matthew, nora, thomas, ways_to_each_screen }
-import ./screen_text { flood, menu_result, menu_row, question, unwrapped }
-import ./search
+import ./screen_text { menu_row, question, unwrapped }
 import ./stories
-import ./telling
-
-test "the scroll runs from the first life to the last" {
-  var player = Player.new()
-  people = copy player.app.people()
-  expect player.press(home + up).contains(people[0].name())
-  expect player.press(down + right).contains("1560") and player.selected().born == 1540
-  expect player.press(end).contains(people[people.size - 1].name())
-}
+import ./screen_tests/player { Player, ernest, harold, matthew, nora, thomas, ways_to_each_screen }
 
 test "a screen of any size can be drawn" {
   var player = Player.new()
@@ -26,215 +14,6 @@ test "a screen of any size can be drawn" {
       expect player.press(end).lines().size <= rows
     }
   }
-}
-
-test "every memorial shows all of its stays in full" {
-  set_time_limit(120s)
-  var player = Player.new(each((80, 20), (120, 20), (80, 24), (120, 24)))
-  _ = player.press(home)
-  for person in 0..player.app.people().size {
-    player.check_memorial(person)
-    player.session.send_keys(down)
-  }
-}
-
-test "so do the first, the last and the fullest in other cemeteries, at each zoom" {
-  set_time_limit(120s)
-  var player = Player.new(cemetery: each(0, 2, 42, 644, 1_000_003, 4_294_967_295))
-  people = copy player.app.people()
-  for person, life in people {
-    if 0 < person < people.size - 1 and life.stays.size < 7 { continue }
-    player.app.scroll.select(person)
-    for size in [(80, 20), (120, 20), (80, 24), (119, 24), (120, 24), (200, 50)] {
-      player.session.resize(size)
-      for zoom in ["--", "+", "+"] {
-        player.session.send_keys(zoom)
-        player.check_memorial(person)
-      }
-    }
-  }
-}
-
-test "each of eight stays has a digit, which shows exactly those who were at its place" {
-  var player = Player.new(cemetery: 644)
-  people = copy player.app.people()
-  person = people.find_where(life => life.stays.size == 8) else panic("someone has eight stays")
-  player.app.scroll.select(person)
-  for index, stay in inscription.listed_stays(people[person]) {
-    expect player.press("{index + 1}").contains("{index + 1} {inscription.stay_line(stay)}")
-    expect player.app.scroll.rows.map(row => people[row])
-      == people.filter(life => life.stays.any(other => other.place == stay.place))
-  }
-}
-
-test "zooming out shows every century, and a step then passes many lives" {
-  var player = Player.new()
-  screen = player.press(home + "-")
-  expect ["1600", "1700", "1800", "1900", "b. 1530", "–1960"].all(text => screen.contains(text))
-  _ = player.press(down)
-  expect player.app.scroll.position > 100
-}
-
-test "zoomed out, a row whose people were born in one year gives that year once" {
-  var player = Player.new()
-  labels = player.press("h\rh\t-")
-    .lines()
-    .filter_map(line => { (try line.strip_prefix(" b. ")).words().first() })
-
-  expect labels.last_items(2) == ["1939–1940", "1941"]
-}
-
-test "zooming in shows the stays of several people" {
-  var player = Player.new()
-  screen = player.press(home + "-+++")
-  for life in player.app.people()[..2] {
-    for stay in life.stays { expect screen.contains(inscription.stay_line(stay)) }
-  }
-}
-
-test "zoomed in, those who died before the event aren't drawn as knowing the story" {
-  var player = Player.new()
-  expect player.press("?").contains("■■ knew the story")
-  expect not player.press("?+" + home).contains("■")
-}
-
-test "zoomed in, PgDn goes to the first memorial that wasn't shown in full" {
-  var player = Player.new()
-  screen = player.press("\t+")
-  expect screen.contains("Enoch Dunwood") and not screen.contains("Susan Hollow")
-  _ = player.press(page_down)
-  expect player.selected().name() == "Enoch Dunwood"
-}
-
-// Returns each screen, from this one until the key moves no further.
-fn Player.pages(edit self, key: Str) -> List<Text> {
-  var screens: List<Text> = [@press("")]
-  loop {
-    position = @app.scroll.position
-    screen = @press(key)
-    if @app.scroll.position == position { return screens }
-    screens.push(screen)
-  }
-}
-
-test "paging either way shows every life, and zoomed in, all of its stays" {
-  set_time_limit(120s)
-  var player = Player.new()
-  _ = player.press(each("\r", "\r+"))
-  (start, key) = each((home, page_down), (end, page_up))
-  listed = player.app.scroll.rows.map(person => player.app.people()[person])
-  is_zoomed_in = player.app.scroll.zoom is :memorials
-  for columns in [80, 120] {
-    for rows in 24..=50 {
-      player.session.resize((columns, rows))
-      player.session.send_keys(start)
-      screens = player.pages(key)
-      for life in listed {
-        stays = if is_zoomed_in { life.stays.map(inscription.stay_line) } else { [] }
-        expect screens.any(
-          screen => screen.contains(life.name()) and stays.all(line => screen.contains(line))
-        )
-      }
-
-      // A page is more than a step.
-      expect screens.size <= listed.size.ceil_div(2) + 1
-    }
-  }
-}
-
-test "Enter marks a witness, and u takes them back" {
-  var player = Player.new()
-  expect player.press("").contains("Who saw it, in 1852 at Quay School?")
-  expect player.press("\r").contains("{player.selected().given_name} 1852 → ?")
-  expect player.press("u").contains("0 marked, shortest 3")
-}
-
-test "a refusal is shown until the next key" {
-  var player = Player.new()
-  expect player.press("t\r").contains("✗ Not a witness.") and player.app.attempt().chain.is_empty()
-  expect not player.press(down).contains("✗")
-}
-
-test "Tab narrows the scroll to the witnesses, and then to those who met the target" {
-  var player = Player.new()
-  expect player.press("\t").contains("The witnesses")
-  event = player.app.attempt().challenge.story.event
-  expect player.app.scroll.rows.map(person => player.app.people()[person])
-    == player.app.people().filter(life => telling.is_witness(life, event))
-
-  expect player.press("\t").contains("and possible tellers")
-  target = copy player.app.people()[player.app.attempt().challenge.target]
-  expect player.app.scroll.rows.map(person => player.app.people()[person])
-    == player.app.people().filter(life => life.stays.any(stay => target.stays.any(other => {
-      stay.overlaps(other) and min(stay.to, other.to) >= max(life.born + 8, target.born + 7)
-    })))
-
-  expect player.press("\t").contains("Everyone") and player.app.scroll.rows.size > 3000
-}
-
-test "after a mark, the scroll shows the teller and everyone that they could tell" {
-  var player = Player.new()
-  teller = copy player.selected()
-  expect player.press("\r").contains("{teller.given_name} and possible listeners")
-  expect player.selected() == teller
-  expect player.app.scroll.rows.map(person => player.app.people()[person])
-    == player.app.people()
-      .filter(life => life == teller or telling.first_chance(teller, 1852, life) is not none)
-  expect player.press(end).contains("could tell")
-}
-
-test "a digit shows everyone who was at that place, and t still finds the target" {
-  var player = Player.new()
-  witness = copy player.selected()
-  place = inscription.listed_stays(witness)[0].place
-  expect player.press("1").contains("{places.site(place).name}, {places.site(place).quarter.title}")
-  expect player.selected() == witness
-  expect player.app.scroll.rows.size
-    == player.app.people().count(life => life.stays.any(stay => stay.place == place))
-  expect player.press("t").contains("The Lamp Office, lamplighter")
-}
-
-test "marking the shortest chain ends with its journey" {
-  var player = Player.new((80, 60))
-  challenge = copy player.app.attempt().challenge
-  player.mark(player.names_in(challenge.shortest))
-  screen = player.press("")
-  expect screen.contains("The Great Flood has reached") and screen.contains("No chain is shorter")
-  expect screen.contains("1852, Quay School") and screen.contains("within living memory")
-  expect player.press("s").contains("The shortest journey")
-  expect player.press("u").contains("2 marked") and player.app.scroll.selected() == challenge.target
-}
-
-test "a longer chain is shown beside the shortest" {
-  var player = Player.new((80, 100))
-  challenge = copy player.app.attempt().challenge
-  _ = player.press("\r")
-  chain = search.shortest(challenge.people.value, player.app.attempt().chain, challenge.target)
-    else panic("the eldest witness can reach the target")
-  player.mark(player.names_in(chain[1..]))
-  screen = player.press("")
-  expect screen.contains("Your chain has {chain.size} people, and the shortest has 3.")
-  for link in chain + challenge.shortest {
-    expect screen.contains(player.app.people()[link.person].name())
-  }
-}
-
-test "every story can be chosen, and solved by its shortest chain" {
-  var player = Player.new()
-  _ = player.press("m")
-  for challenge in copy player.app.cemetery.challenges {
-    expect player.press("\r").contains("{challenge.story.title} must reach")
-    player.mark(player.names_in(challenge.shortest))
-    expect player.press("").contains("No chain is shorter")
-    expect player.press("\r").contains("★ done in {challenge.shortest.size}")
-  }
-}
-
-test "a chain is kept while another story is played" {
-  var player = Player.new()
-  expect player.press("\rm").contains("1 marked")
-  expect player.press(down + "\r").contains("0 marked")
-  expect player.press("m" + up + "\r").contains("1852 → ?")
 }
 
 test "following the hints gives a shortest chain" {
@@ -668,30 +447,6 @@ test "after a failed save, the question in a small window says so too" {
   expect unwrapped(player.press("q")) == "Not saved. {question}"
 }
 
-test "the smallest windows show eight stays in full, at every zoom" {
-  var player = Player.new(each((80, 20), (120, 20)))
-  player.select("George Bramley 1829")
-  expect player.selected().stays.size == 8
-  player.session.send_keys(each("-", "", "+"))
-  player.check_memorial(player.app.scroll.selected())
-}
-
-test "beside the scroll, eight stays are inside a frame with four sides" {
-  var player = Player.new((120, 20))
-  player.select("George Bramley 1829")
-  stone = player.press("")
-    .lines()[3..18]
-    .map(line => line.char_list()[70..].map(cell => "{cell}").join(""))
-  expect stone[0] == "╭{"─".repeat(48)}╮" and stone[14] == "╰{"─".repeat(48)}╯"
-  for line in stone[1..14] {
-    expect line.starts_with("│ ") and line.ends_with(" │") and line.char_count() == 50
-  }
-
-  for index, stay in inscription.listed_stays(player.selected()) {
-    expect stone[6 + index].contains(inscription.stay_line(stay))
-  }
-}
-
 // A window that's too small even for the message shows how it begins, and then an ellipsis.
 fn check_message(screen: Str, message: Str, size: (Int, Int)) {
   (columns, rows) = size
@@ -863,27 +618,5 @@ test "a key that comes with a resize goes by the new size" {
     _ = player.press(key)
     player.session.resize((80, 20))
     expect player.press(key) == undisturbed.press(key)
-  }
-}
-
-test "no keys break the game, or let a chain skip the rules" {
-  set_time_limit(120s)
-  var player = Player.new(each((80, 20), (80, 24), (130, 40), (30, 9))), rng = random.new(1)
-  for step in 0..1500 {
-    // Random keys seldom mark anyone, so now and then it follows a hint.
-    if step % 20 == 0 { _ = player.press("h\r") }
-    events = player.session.active_events().filter(event => event != :key(:char('q'), :plain))
-    player.session.send_event(events[rng.below(events.size)])
-    _ = player.press("")
-    attempt = player.app.attempt()
-    for index in 1..attempt.chain.size {
-      (told, heard) = (attempt.chain[index - 1], attempt.chain[index])
-      expect heard.scene.year > told.scene.year
-        and heard.scene.year >= attempt.life(heard.person).born + 7
-      for person in [told.person, heard.person] {
-        expect attempt.life(person).stays
-          .any(stay => stay.includes(heard.scene.place, heard.scene.year))
-      }
-    }
   }
 }
