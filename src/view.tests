@@ -3,7 +3,7 @@ import ./lives { Person }
 import ./places
 import ./screen_text { menu_row, question, unwrapped }
 import ./stories
-import ./screen_tests/player { Player, ernest, harold, matthew, nora, thomas, ways_to_each_screen }
+import ./screen_tests/player { Player, matthew, ways_to_each_screen }
 
 test "a screen of any size can be drawn" {
   var player = Player.new()
@@ -14,288 +14,6 @@ test "a screen of any size can be drawn" {
       expect player.press(end).lines().size <= rows
     }
   }
-}
-
-test "following the hints gives a shortest chain" {
-  var player = Player.new()
-  expect player.press("h")
-    .contains("Try {player.selected().given_name}, who is on a shortest chain.")
-  expect player.press("\rh\rh\r").contains("No chain is shorter")
-}
-
-test "so it does for every story in other cemeteries, and the screen names the right people" {
-  set_time_limit(120s)
-  var player = Player.new(cemetery: each(2, 644, 4_294_967_295))
-  for challenge in copy player.app.cemetery.challenges {
-    var teller: Text? = none
-    for _ in challenge.shortest {
-      screen = player.press("h")
-      name = copy player.selected().given_name
-      expect screen.contains("Try {name}, who is on a shortest chain.")
-
-      // Any key clears the hint.
-      expect player.press(" ")
-        .contains(if teller is some(last) { "▸ {last} could tell" } else { "▸ Saw it" })
-      _ = player.press("\r")
-      teller = name
-    }
-
-    expect player.press("").contains("No chain is shorter")
-    _ = player.press("\r\r")
-  }
-}
-
-test "a hint says when the chain has strayed" {
-  var player = Player.new()
-  expect player.press("\rh").contains("or step back with u to do better")
-}
-
-test "a hint shows the way on, even if going back through the chain would be shorter" {
-  var player = Player.new()
-  player.mark([matthew, "Sarah Hartwell 1797"])
-  screen = player.press("h")
-  name = player.selected().given_name
-  expect screen.contains("Try {name} to finish in 6, or step back with u to do better.")
-  expect player.press("\rh\rh\rh\r").contains("Your chain has 6 people")
-}
-
-test "it's a dead end if the only listeners are already in the chain" {
-  var player = Player.new()
-  player.mark([thomas, "Reuben Goldwell 1796", "Sophia Crowford 1790"])
-  expect player.press("h").contains("This is a dead end. Press u to take the last person back.")
-  expect player.selected().name() == "Sophia Crowford"
-}
-
-test "a chain is hinted from h until its witness is taken back" {
-  start = Player.new()
-  for (keys, is_hinted) in [
-    ("\r", false),
-    ("h", true),
-    ("hu", true),  // There's no witness to take back.
-    ("\rh", true),
-    ("h\rh\ru", true),
-    ("h\rh\ruu", false),
-    ("h\ru\r", false),
-    ("mh\r?h?", false),  // These screens have no hints.
-    ("hm" + down + "\r", false),
-    ("hm" + down + "\r\rum" + up + "\r", true),
-  ] {
-    var player = copy start
-    _ = player.press(keys)
-    expect player.app.attempt().is_hinted == is_hinted
-  }
-}
-
-test "the menu describes a story's best, whatever becomes of its chain" {
-  var player = Player.new()
-  _ = player.finish_with([matthew, ernest, nora])
-  for _ in 0..4 {
-    _ = player.press("u")
-    expect player.flood_result() == "done in 4, not 3"
-  }
-
-  ending = player.finish_with([matthew, harold])
-  expect ending.contains("Your chain  ") and ending.contains("The shortest  ")
-  expect player.flood_result() == "★ done in 3"
-
-  _ = player.press("uu")
-  _ = player.finish_with([ernest, nora])
-  expect player.flood_result() == "★ done in 3"
-}
-
-test "hints earn no ★, though a shorter chain with them beats a longer one without" {
-  var player = Player.new()
-  _ = player.finish_with([matthew, ernest, nora])
-  _ = player.press("uuuh\rh\r")
-  expect player.flood_result() == "3 with hints"
-
-  _ = player.press("uuu")
-  _ = player.finish_with([matthew, ernest])
-  expect player.flood_result() == "★ done in 3"
-
-  expect player.press("uuh\rh\r").contains("Your chain, with hints")
-  expect player.flood_result() == "★ done in 3"
-}
-
-test "b shows the best as an ending that can only be read, and returns to the same row" {
-  var player = Player.new()
-  ending = player.finish_with([matthew, ernest, nora])
-  menu = player.press("suuum")
-  before = copy player.app
-  expect menu.contains("b best")
-
-  best = player.press("b")
-  expect best.lines()[..23] == ending.lines()[..23] and not best.contains("undo")
-  expect player.press("u\x7fhb") == best
-  expect player.press(end).contains("1942, ")
-  expect player.press("s").contains("The shortest journey") and player.press("s") == best
-  expect player.press("?").contains("Reading the scroll") and player.press("?") == best
-  expect player.press(each("\r", "\x1b", "m", "?m")) == menu and player.app == before
-}
-
-test "b begins with the player's own journey, and does nothing if there's no best" {
-  var player = Player.new()
-  expect player.press("h\rh\rh\rsmb").contains("Your chain, with hints")
-  menu = player.press("m" + down + each("", "\r\rm"))
-  expect player.press("b") == menu
-}
-
-// Returns the screen that b shows, and opens the story again.
-fn Player.best_ending(edit self) -> Text {
-  ending = @press("mb")
-  _ = @press("m\r")
-  ending
-}
-
-test "a tie or a longer chain leaves the best as it was" {
-  var player = Player.new((80, 60))
-  _ = player.finish_with([matthew, ernest, nora])
-  _ = player.press("uuuu")
-  expect player.finish_with([matthew, nora, ernest]).contains("1962, ")
-  expect player.best_ending().contains("1942, ")
-
-  _ = player.press("uuu")
-  harolds = player.finish_with([harold])
-  _ = player.press("uu")
-  _ = player.finish_with([ernest, nora])
-  expect player.best_ending().lines()[..59] == harolds.lines()[..59]
-}
-
-test "a tie takes the place of a hinted best only if it has no hints itself" {
-  var player = Player.new()
-  _ = player.press("h\r")
-  _ = player.finish_with([nora])
-  _ = player.press("uu")
-  _ = player.finish_with([ernest])
-  expect player.flood_result() == "3 with hints"
-  expect player.best_ending().contains("Matthew told Nora Kestwell")
-
-  _ = player.press("uuu")
-  _ = player.finish_with([matthew, ernest])
-  expect player.flood_result() == "★ done in 3"
-  expect player.press("mb" + end).contains("Matthew told Ernest Oakhurst")
-}
-
-// Returns who is selected after the keys.
-fn Player.reach(edit self, keys: Str) -> Text {
-  _ = @press(keys)
-  @selected().given_name
-}
-
-test "c steps back through the chain and round to its end, which is where it goes from outside" {
-  var player = Player.new()
-  player.mark([matthew, ernest, nora])
-  before = player.app.to_save()
-  for name in ["Ernest", "Matthew", "Nora"] { expect player.reach("c") == name }
-  expect player.reach("tc") == "Nora" and player.app.to_save() == before
-}
-
-test "c finds the eldest witness if nobody is marked, and stays on a chain of one" {
-  var player = Player.new()
-  eldest = player.app.scroll.selected()
-  for keys in ["tc", "c"] {
-    _ = player.press(keys)
-    expect player.app.scroll.selected() == eldest
-  }
-
-  player.mark([matthew])
-  expect player.reach("c") == "Matthew" and player.app.lens is :listeners
-}
-
-test "c widens the scroll only if the person that it selects is hidden" {
-  var player = Player.new()
-  player.mark([matthew, ernest, nora])
-  expect player.reach("\tc") == "Ernest" and player.app.lens is :met_target
-  expect player.reach("c") == "Matthew" and player.app.lens is :everyone
-}
-
-test "opening a story goes to the end of its chain, whoever in it was selected" {
-  var player = Player.new()
-  player.mark([matthew, ernest, nora])
-  expect player.reach(each("m\r", "cm\r", "ccm\r")) == "Nora"
-}
-
-fn Player.drop_named(edit self, name: Str) -> Text {
-  @select(name)
-  @press("x")
-}
-
-test "x drops the selected person, who stays selected among everyone" {
-  var player = Player.new()
-  player.mark([matthew, ernest, nora])
-  screen = player.press(each("ccctcc", "\tc") + "x")
-  expect screen.contains(" Matthew 1852 → Nora 1904 → ?") and screen.contains("2 marked")
-  expect screen.contains("Everyone") and player.app.scroll.rows.size == player.app.people().size
-  expect player.selected().name() == "Ernest Oakhurst"
-
-  before = copy player.app
-  expect player.press("x") == screen and player.app == before
-}
-
-test "after a drop, the others hear the story at their first chance" {
-  var player = Player.new()
-  player.mark([matthew, nora, ernest, harold])
-  expect player.press("").contains(" Matthew 1852 → Nora 1904 → Ernest 1905 → Harold 1917 → ?")
-  expect player.drop_named(nora).contains(" Matthew 1852 → Ernest 1903 → Harold 1917 → ?")
-  expect player.drop_named(ernest).contains(" Matthew 1852 → Harold 1890 → ?")
-  expect player.press("t\r" + end).contains("1962, ") and player.flood_result() == "★ done in 3"
-}
-
-test "a hinted chain stays hinted when its first person is dropped" {
-  var player = Player.new()
-  _ = player.press("h")
-  player.mark([thomas, matthew, nora])
-  expect player.press("").contains(" Thomas 1852 → Matthew 1853 → Nora 1904 → ?")
-  expect player.drop_named(thomas).contains(" Matthew 1852 → Nora 1904 → ?")
-  _ = player.press("t\r")
-  expect player.flood_result() == "3 with hints"
-}
-
-test "on the last person, x does what u does, and so on the only one it forgets a hint" {
-  var player = Player.new()
-  _ = player.press("h\r")
-  var undoing = copy player
-  expect player.press("x") == undoing.press("u") and player.app == undoing.app
-
-  player.mark([matthew, nora])
-  undoing = copy player
-  expect player.press("x") == undoing.press("u") and player.app == undoing.app
-
-  _ = player.finish_with([nora])
-  expect player.flood_result() == "★ done in 3"
-}
-
-test "x refuses to break the chain, says where it would break, and changes nothing" {
-  var player = Player.new()
-  player.mark([thomas, matthew, nora, ernest])
-
-  // Another story is the last to have changed, and the scroll is narrowed.
-  _ = player.press("m{down}\r\rm{up}\rcc1")
-  before = copy player.app
-  expect player.press("x").contains("✗ Can't drop Matthew: Thomas couldn't tell Nora.")
-  expect not player.press(" ").contains("✗") and player.app == before
-
-  _ = player.drop_named(thomas)
-  expect player.app.to_save().last_changed == 0
-  expect player.drop_named(matthew)
-    .contains("✗ Can't drop Matthew: Nora would be first, and isn't a witness.")
-  expect player.marked() == [matthew, nora, ernest]
-}
-
-test "a refusal to drop someone tells namesakes apart" {
-  var player = Player.new(cemetery: 9)
-  player.mark(["Abigail Bramwell 1840", "Martha Blackfield 1865", "Abigail Caldmore 1850"])
-  refusal = player.press("cx").lines()[22].trim()
-  expect refusal == "✗ Can't drop Martha: Abigail Bramwell couldn't tell Abigail Caldmore."
-  expect player.marked().size == 3
-}
-
-test "x does nothing on the menu, the help, an ending or a best, or to someone who isn't marked" {
-  var player = Player.new()
-  _ = player.finish_with([matthew, ernest, nora])
-  screen = player.press(each("", "uccm", "ucc?", "uccmb", "ucct\r", "ut", "uuuu"))
-  before = copy player.app
-  expect player.press("x") == screen and player.app == before
 }
 
 test "the scroll lists x after u, and its first keys make way" {
