@@ -159,7 +159,7 @@ fn would_gain_by_repeating(attempt: Attempt) -> Bool {
   fewest_from(attempt) != attempt.chain.size - 1 + rest
 }
 
-test "so it is for chains that would do better by repeating someone" {
+test "every hint is true, for chains that would do better by repeating someone" {
   set_time_limit(120s)
   var hints = List<Hint?>()
   for seed in 0..200 {

@@ -36,7 +36,7 @@ test "nothing is written until something changes, even after a failure" {
   expect tried > after_opening and Fs.changes_tried == tried
 }
 
-test "a save makes few enough changes for the next two tests to fail each of them" {
+test "a save takes fewer than the ten steps at which other tests fail it or cut the power" {
   file = SaveFile.open("saves", 1)
   var app = begin(Cemetery.new(1), file)
   before = Fs.changes_tried

@@ -29,14 +29,17 @@ test "there's no chain through a meeting that came too soon" {
   expect shortest(people, [start], 0) == [start]
 }
 
-test "it agrees with trying every chain" (seed: u32) {
+test "the search agrees with trying every chain" (seed: u32) {
   people = samples.hamlet(seed)
   for target in 0..people.size {
     expect shortest(people, [start], target)?.size == fewest_people(people, [0], 1707, target)
   }
 }
 
-test "so it does when some people may not be told" (seed: u32, picks: List<u8>) {
+test "the search agrees with trying every chain, when some people may not be told" (
+  seed: u32,
+  picks: List<u8>,
+) {
   people = samples.hamlet(seed)
   barred: List<Person> = picks.first_items(3).map(pick => Int(pick) % 6)
   for target in 0..people.size {

@@ -183,7 +183,7 @@ test "a save that can't be used is refused, and left as it was" with scenarios {
   })
 }
 
-test "so is another cemetery's" with scenarios {
+test "another cemetery's save is refused, and left as it was" with scenarios {
   set_time_limit(120s)
   on_machine(() => {
     Sitting.new("42").quit("\r\rq")
@@ -192,7 +192,7 @@ test "so is another cemetery's" with scenarios {
   })
 }
 
-test "so is a folder that can't be made, or a save that can't be read" with scenarios {
+test "a folder that can't be made, or a save that can't be read, is refused" with scenarios {
   set_time_limit(120s)
   on_machine(() => {
     write_file(save, "mine")
@@ -244,7 +244,7 @@ test "if saving fails, q asks, and the last save is there at the next start" wit
   })
 }
 
-test "the next change tries again, and saves everything" with scenarios {
+test "after a failed save, the next change tries again, and saves everything" with scenarios {
   set_time_limit(120s)
   on_machine(() => {
     var first = sitting_that_failed(:full)

@@ -100,7 +100,7 @@ test "any town is plausible" (number: u32) { check_town(draft(number)) }
 
 test "the first town is plausible" { check_town(invent(random.new(1))) }
 
-test "so is a town where one family outgrows the names of its time" {
+test "a town is plausible even if one family outgrows the names of its time" {
   check_town(draft(1763))
   check_town(Cemetery.new(644).people.value)
 }

@@ -9,7 +9,7 @@ test "following the hints gives a shortest chain" {
   expect player.press("\rh\rh\r").contains("No chain is shorter")
 }
 
-test "so it does for every story in other cemeteries, and the screen names the right people" {
+test "in other cemeteries, hints name the right people and give every story a shortest chain" {
   set_time_limit(120s)
   var player = Player.new(cemetery: each(2, 644, 4_294_967_295))
   for challenge in copy player.app.cemetery.challenges {

@@ -13,7 +13,7 @@ test "every memorial shows all of its stays in full" {
   }
 }
 
-test "so do the first, the last and the fullest in other cemeteries, at each zoom" {
+test "in other cemeteries, the first, last and fullest memorials are shown in full at each zoom" {
   set_time_limit(120s)
   var player = Player.new(cemetery: each(0, 2, 42, 644, 1_000_003, 4_294_967_295))
   people = copy player.app.people()

@@ -42,7 +42,7 @@ test "no single key ends a game in which someone is marked, on any screen" {
   }
 }
 
-test "q asks first exactly when some story has someone marked" {
+test "with no save and no best, q asks first exactly when some story has someone marked" {
   var start = Player.new()
   _ = start.press("m")
   for story in 0..start.app.attempts.size {
