@@ -1,24 +1,22 @@
 import random
 import ./model
-import ./samples { life, story, village }
+import ./samples { attempt_among, life, story, village }
 
-fn after_marking(people: [Person]) -> Attempt {
+// The village, with two more people who each just miss hearing the story from person 1.
+fn larger_village_after(marks: [Person]) -> Attempt {
   others = [life(1700, [(0, 1700, 1707)]), life(1765, [(1, 1765, 1770)])]
-  challenge = Challenge.of(Frozen.of(village() + others), story(2)) else panic("it has a solution")
-  var attempt = Attempt.new(challenge)
-  for person in people { _ = attempt.mark(person) }
-  attempt
+  attempt_among(village() + others, marks)
 }
 
 test "an empty chain asks for a witness" {
-  attempt = after_marking([])
+  attempt = larger_village_after([])
   expect verdict(attempt, 0) == "Saw it in 1707 at Quay School, aged 17. Enter begins with her."
   expect verdict(attempt, 1) == "Was there, but at 6 was too young to remember it."
   expect verdict(attempt, 2) == "Not a witness. Begin with someone who was at Quay School in 1707."
 }
 
 test "each refusal has its reason" {
-  attempt = after_marking([0, 1])
+  attempt = larger_village_after([0, 1])
   expect verdict(attempt, 0) == "Saw it in 1707 at Quay School, and is in your chain."
   expect verdict(attempt, 1) == "Heard it in 1708 at Quay School, and is in your chain."
   expect verdict(attempt, 2) == "Ann could tell her in 1751 at The Ferry. Enter marks her."
@@ -29,7 +27,7 @@ test "each refusal has its reason" {
 }
 
 test "only those who could tell the target are said to have met them" {
-  attempt = after_marking([])
+  attempt = larger_village_after([])
   expect [0, 1, 2, 3, 4].filter(person => met_target(attempt, person)) == [2]
 }
 
@@ -96,7 +94,7 @@ test "every verdict is true, for every chain that can be marked in some hamlets"
 }
 
 fn hint_after(people: [Person]) -> Text {
-  attempt = after_marking(people)
+  attempt = larger_village_after(people)
   hint_text(attempt, attempt.hint() else panic("it isn't solved"))
 }
 

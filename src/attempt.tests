@@ -1,43 +1,43 @@
 import ./model
-import ./samples { life, story, village }
-
-fn after_marking(people: [Person]) -> Attempt {
-  challenge = Challenge.of(Frozen.of(village()), story(2)) else panic("it has a solution")
-  var attempt = Attempt.new(challenge)
-  for person in people { _ = attempt.mark(person) }
-  attempt
-}
+import ./samples { attempt_among, life, story, village_after }
 
 fn marked(attempt: Attempt) -> List<Person> { attempt.chain.map(link => link.person) }
 
+// Tries to mark each of the villagers, going on past any refusal, and returns who was accepted.
+fn accepted(people: [Person]) -> List<Person> {
+  var attempt = village_after([])
+  for person in people { _ = attempt.mark(person) }
+  marked(attempt)
+}
+
 test "a chain begins with a witness who was old enough" {
-  expect marked(after_marking([1, 2, 3, 4])).is_empty()
-  expect marked(after_marking([0])) == [0]
+  expect accepted([1, 2, 3, 4]).is_empty()
+  expect accepted([0]) == [0]
 }
 
 test "each person learns the story at their first chance" {
-  attempt = after_marking([0, 1, 2, 4])
+  attempt = village_after([0, 1, 2, 4])
   expect attempt.chain.map(link => link.scene.year) == [1707, 1708, 1751, 1790]
   expect attempt.is_solved()
 }
 
 test "a stranger, or someone who's in the chain, can't be marked" {
-  expect marked(after_marking([0, 4, 1, 0, 1, 3])) == [0, 1]
+  expect accepted([0, 4, 1, 0, 1, 3]) == [0, 1]
 }
 
 test "people are taken back from the end" {
-  var attempt = after_marking([0, 2, 4])
+  var attempt = village_after([0, 2, 4])
   expect attempt.take_back() == 4 and not attempt.is_solved()
   expect attempt.take_back() == 2 and attempt.take_back() == 0 and attempt.take_back() is none
 }
 
 test "without one person, the others hear the story at their first chance" {
-  expect after_marking([0, 1, 2]).without(1) == after_marking([0, 2])
-  expect after_marking([0, 1, 2]).without(1).chain[1].scene.year == 1745
+  expect village_after([0, 1, 2]).without(1) == village_after([0, 2])
+  expect village_after([0, 1, 2]).without(1).chain[1].scene.year == 1745
 }
 
 test "the story may have no way past someone who's left out" {
-  attempt = after_marking([0, 1, 2, 4])
+  attempt = village_after([0, 1, 2, 4])
   expect attempt.without(0) fails Gap { teller: none, listener: 1 }
   expect attempt.without(2) fails Gap { teller: some(1), listener: 4 }
 }
@@ -50,11 +50,8 @@ test "the gap may be further on, if someone now hears the story too late" {
     life(1702, [(3, 1720, 1720)]),
     life(1730, [(2, 1750, 1800)]),
   ]
-  expect samples.attempt_among(people, [0, 1, 2]).without(1).chain[1].scene.year == 1740
-  expect samples.attempt_among(people, [0, 1, 2, 3]).without(1) fails Gap {
-    teller: some(2),
-    listener: 3,
-  }
+  expect attempt_among(people, [0, 1, 2]).without(1).chain[1].scene.year == 1740
+  expect attempt_among(people, [0, 1, 2, 3]).without(1) fails Gap { teller: some(2), listener: 3 }
 }
 
 // Returns whether the others can do without the person at that position.
@@ -87,11 +84,11 @@ test "leaving anyone out of any chain in some hamlets goes as the model says" {
 }
 
 test "a hint gives the best next person, or says that the chain is a dead end" {
-  expect after_marking([]).hint() == :next(0, 3)
-  expect after_marking([0]).hint() == :next(2, 3)
-  expect after_marking([0, 1]).hint() == :next(2, 4)
-  expect after_marking([0, 3]).hint() == :dead_end
-  expect after_marking([0, 2, 4]).hint() is none
+  expect village_after([]).hint() == :next(0, 3)
+  expect village_after([0]).hint() == :next(2, 3)
+  expect village_after([0, 1]).hint() == :next(2, 4)
+  expect village_after([0, 3]).hint() == :dead_end
+  expect village_after([0, 2, 4]).hint() is none
 }
 
 test "a hint never names someone who is already in the chain" {
@@ -100,9 +97,7 @@ test "a hint never names someone who is already in the chain" {
     life(1701, [(0, 1701, 1720)]),
     life(1720, [(2, 1740, 1800)]),
   ]
-  var attempt =
-    Attempt.new(Challenge.of(Frozen.of(people), story(2)) else panic("it has a solution"))
-  expect attempt.mark(0) and attempt.mark(1) and attempt.hint() == :dead_end
+  expect attempt_among(people, [0, 1]).hint() == :dead_end
 }
 
 // The size of the model's best solution that begins with the chain.

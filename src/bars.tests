@@ -1,6 +1,4 @@
-import ./samples { attempt_among, village }
-
-fn village_after(marks: [Person]) -> Attempt { attempt_among(village(), marks) }
+import ./samples { attempt_among, village, village_after }
 
 // Draws the people with `width` columns for the years.
 fn drawn(

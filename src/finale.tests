@@ -1,9 +1,10 @@
-import ./samples { attempt_among, village }
+import ./samples { attempt_among, village, village_after }
+import ./screen_text { unwrapped }
 
 test "each life in a chain is lit from when they learned the story until they passed it on" {
   // The lives run from 1690 to 1850, so this gives each year a column.
   var frame = Frame.new((name_columns + 162, 10))
-  draw_chains(edit frame, attempt_among(village(), [0, 1, 2, 4]))
+  draw_chains(edit frame, village_after([0, 1, 2, 4]))
   rows = frame.text().lines().filter_map(line => {
     cells = line.char_list()
     (first, last) = (try cells.find('■'), try cells.find_last_where(cell => cell == '■'))
@@ -26,14 +27,14 @@ fn told(attempt: Attempt, tells_shortest: Bool = false) -> Text {
     show(attempt, tells_shortest)
   })
 
-  frame.text().words().list().join(" ")
+  unwrapped(frame.text())
 }
 
 test "the very chain that's given as shortest is drawn once, as the player's" {
-  text = told(attempt_among(village(), [0, 2, 4]))
+  text = told(village_after([0, 2, 4]))
   expect text.contains("Your chain 1700") and not text.contains("The shortest")
   expect text.words().list().count(word => word.contains("■")) == 3
-  expect told(attempt_among(village(), [0, 1, 2, 4])).contains("The shortest")
+  expect told(village_after([0, 1, 2, 4])).contains("The shortest")
 }
 
 test "a hinted chain says so, and its title never runs into the years" {

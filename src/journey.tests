@@ -1,4 +1,4 @@
-import ./samples { attempt_among, story, village }
+import ./samples { attempt_among, story, village, village_after }
 
 test "a journey gives each telling's year, place and ages" {
   var people = village()
@@ -17,12 +17,12 @@ test "a journey gives each telling's year, place and ages" {
 
 test "only a shortest chain keeps the story from turning into a legend" {
   tale = story(2)
-  best = attempt_among(village(), [0, 2, 4])
+  best = village_after([0, 2, 4])
   expect chapters(best.challenge, best.chain).map(chapter => chapter.quote)
     == [tale.as_seen, tale.as_retold, tale.as_kept]
   expect comparison(best.challenge, best.chain).contains("No chain is shorter")
 
-  longer = attempt_among(village(), [0, 1, 2, 4])
+  longer = village_after([0, 1, 2, 4])
   expect chapters(longer.challenge, longer.chain).map(chapter => chapter.quote)
     == [tale.as_seen, none, tale.as_retold, tale.as_legend]
   expect comparison(longer.challenge, longer.chain)

@@ -1,6 +1,6 @@
 import ./lives { Life, Role }
 import ./places
-import ./samples { attempt_among, village }
+import ./samples { attempt_among, village, village_after }
 
 type Layout = below | beside
 
@@ -18,7 +18,7 @@ fn shown(attempt: Attempt, person: Person, layout: Layout) -> Text {
 }
 
 test "● marks a stay that was shared with the teller, and ☆ with the target" {
-  screen = shown(attempt_among(village(), [0]), 2, each(Layout.all))
+  screen = shown(village_after([0]), 2, each(Layout.all))
   expect screen.contains("● 1 1745–1750 Quay School")
   expect screen.contains("  2 1751–1770 The Ferry")
   expect screen.contains(" ☆3 1771–1800 The Boatyard")
@@ -26,15 +26,15 @@ test "● marks a stay that was shared with the teller, and ☆ with the target"
 
 test "● follows the end of the chain" {
   layout = each(Layout.all)
-  expect not shown(attempt_among(village(), []), 2, layout).contains("●")
+  expect not shown(village_after([]), 2, layout).contains("●")
 
   // Person 1 was at the school too, but had left by 1745.
-  screen = shown(attempt_among(village(), [0, 1]), 2, layout)
+  screen = shown(village_after([0, 1]), 2, layout)
   expect screen.contains("  1 1745–1750 Quay School") and screen.contains("● 2 1751–1770 The Ferry")
 }
 
 test "nobody shares a stay with themselves" {
-  (attempt, layout) = (attempt_among(village(), [0, 2]), each(Layout.all))
+  (attempt, layout) = (village_after([0, 2]), each(Layout.all))
   expect not shown(attempt, 2, layout).contains("●")
   expect shown(attempt, 4, layout).contains("● 1 1790–1850 The Boatyard")
 }

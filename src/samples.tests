@@ -51,7 +51,7 @@ pub fn story(last_of: Place) -> Story {
   Story { ..stories.all[0], event: Scene { place: 0, year: 1707 }, last_of }
 }
 
-// The story has to reach the last person at place 2, and `marks` have been marked.
+// The story has to reach the last person at place 2. It insists that each of the marks succeeds.
 pub fn attempt_among(take people: List<Life>, marks: [Person]) -> Attempt {
   var attempt =
     Attempt.new(Challenge.of(Frozen.of(people), story(2)) else panic("it has a solution"))
@@ -86,3 +86,5 @@ pub fn village() -> List<Life> {
     life(1780, [(2, 1790, 1850)]),
   ]
 }
+
+pub fn village_after(marks: [Person]) -> Attempt { attempt_among(village(), marks) }
