@@ -408,6 +408,24 @@ test "q keeps a best whose save was deleted, or whose folder has come back" with
   })
 }
 
+test "q asks about a hint on an empty chain that can't be saved, and saves it once it can"
+    with scenarios {
+  set_time_limit(240s)
+  on_machine(() => {
+    var first = Sitting.new()
+    move_folder(folder, "/home/ann/away")
+    expect after_warning(first.press("\rhq")) == question
+    expect after_warning(first.press("n")) == scroll_keys
+    move_folder("/home/ann/away", folder)
+    first.quit()
+
+    var next = Sitting.new()
+    _ = next.press("\r\t")
+    for name in ["Matthew Dunwood", "Nora Kestwell"] { _ = next.tell(name) }
+    expect menu_result(next.press("t\rm"), flood) == "3 with hints"
+  })
+}
+
 test "q writes no save if the game began with none, and nothing has changed" with scenarios {
   set_time_limit(120s)
   on_machine(() => {

@@ -1,9 +1,9 @@
 // Moving along the scroll, zooming, and narrowing it down.
 import /src/inscription
-import /src/key_codes { down, end, home, page_down, page_up, right, up }
+import /src/key_codes { down, end, home, left, page_down, page_up, right, up }
 import /src/places
 import /src/telling
-import ./player { Player }
+import ./player { Player, matthew }
 
 // Returns each screen, from this one until the key moves no further.
 fn Player.pages(edit self, key: Str) -> List<Text> {
@@ -137,4 +137,33 @@ test "each of eight stays has a digit, which shows exactly those who were at its
     expect player.app.scroll.rows.map(row => people[row])
       == people.filter(life => life.stays.any(other => other.place == stay.place))
   }
+}
+
+test "j, k, = and Backspace do what the arrows, + and u do, and a digit needs a stay" {
+  var player = Player.new()
+  player.mark([matthew])
+  start = player.press("")
+  for (key, name) in [
+    ("k", "Sophia Halby"),
+    ("j", "Matthew Dunwood"),
+    ("j", "Abigail Kestwell"),
+    ("k", "Matthew Dunwood"),
+  ] {
+    _ = player.press(key)
+    expect player.selected().name() == name
+  }
+
+  var other = copy player
+  expect player.selected().stays.size == 5 and player.press("6") == start
+  expect player.app == other.app
+
+  zoomed_in = player.press("=")
+  expect zoomed_in != start and zoomed_in == other.press("+") and player.press("-") == start
+
+  _ = player.press("\x1b")
+  _ = player.press(left)
+  expect player.selected().name() == "Charlotte Kestden" and player.selected().born == 1833
+
+  other = copy player
+  expect player.press("\x7f") == other.press("u") and player.marked().is_empty()
 }

@@ -123,3 +123,19 @@ test "x does nothing on the menu, the help, an ending or a best, or to someone w
   before = copy player.app
   expect player.press("x") == screen and player.app == before
 }
+
+test "a refusal to drop names the selected person if that just fills the row, and not if it's over" {
+  (second, refusal) = each(
+    (
+      "Sophia Marfield 1813",
+      " ✗ Can't drop Sophia Halby: Sophia Marfield would be first, and isn't a witness.",
+    ),
+    (
+      "Sophia Larkcombe 1814",
+      " ✗ Can't drop her: Sophia Larkcombe would be first, and isn't a witness.",
+    ),
+  )
+  var player = Player.new()
+  player.mark(["Sophia Halby 1843", second])
+  expect player.press("cx").lines()[22].trim_end() == refusal
+}

@@ -1,5 +1,5 @@
 // The help, and the list of keys in the last row.
-import /src/key_codes { end }
+import /src/key_codes { down, end }
 import /src/screen_text { question, unwrapped }
 import ./player { Player, ways_to_each_screen }
 
@@ -52,4 +52,14 @@ test "after a failed save, every screen's last row says so, and has no word cut 
     expect warned.lines()[19].trim_end() == expected
     expect failing.press("q").lines()[19].trim() == "Not saved.  {question}"
   }
+}
+
+test "Enter closes the help, and does nothing to the menu or the ending below it" {
+  var player = Player.new()
+  menu = player.press("m" + down)
+  expect player.press("?").contains("Reading the scroll") and player.press("\r") == menu
+
+  ending = player.press("\r" + "h\r".repeat(5))
+  expect ending.contains("The Elephant at the Inn has reached")
+  expect player.press("?").contains("Reading the scroll") and player.press("\r") == ending
 }

@@ -1,8 +1,9 @@
 // Marking a chain, and the ending that it leads to.
 import random
-import /src/key_codes { down, up }
+import /src/key_codes { down, end, up }
+import /src/screen_text { unwrapped }
 import /src/search
-import ./player { Player }
+import ./player { Player, matthew, nora, thomas }
 
 test "Enter marks a witness, and u takes them back" {
   var player = Player.new()
@@ -80,4 +81,27 @@ test "no keys break the game, or let a chain skip the rules" {
       }
     }
   }
+}
+
+test "a long chain loses its first names if they don't fit, and the last story leads to the first" {
+  var player = Player.new()
+  screen = player.press("m{end}\r{"h\r".repeat(7)}")
+  expect screen.contains("The Stranger's Pear Tree must reach")
+  expect screen.lines()[1].starts_with(" … Percy 1856 → Judith 1879 → Tamsin 1930 → ?")
+  expect player.resize((120, 24)).lines()[1].starts_with(" Tobias 1603 → Ursula 1621")
+
+  _ = player.press("h\r")
+  journey = unwrapped(player.resize((120, 100)))
+  expect journey.contains("Ursula Kestcott, a child of the house")
+  expect journey.contains("Percy Kestden, a fellow shepherd")
+  expect journey.contains("It was the last year of Enoch's life.")
+  expect player.press("\r\r").contains("The Great Flood must reach")
+}
+
+test "a journey tells a schoolmate from a teacher's pupil" {
+  var player = Player.new()
+  _ = player.finish_with([thomas, matthew, nora])
+  journey = unwrapped(player.resize((80, 100)))
+  expect journey.contains("Matthew Dunwood, a schoolmate")
+  expect journey.contains("Nora Kestwell, one of his pupils")
 }

@@ -1,7 +1,7 @@
 // That the selected person's memorial is shown in full.
 import /src/inscription
 import /src/key_codes { down, home }
-import ./player { Player }
+import ./player { Player, matthew }
 
 test "every memorial shows all of its stays in full" {
   set_time_limit(120s)
@@ -51,5 +51,40 @@ test "beside the scroll, eight stays are inside a frame with four sides" {
 
   for index, stay in inscription.listed_stays(player.selected()) {
     expect stone[6 + index].contains(inscription.stay_line(stay))
+  }
+}
+
+test "a memorial beside the scroll has an epitaph and a family" {
+  var player = Player.new((120, 35))
+  player.mark([matthew])
+  screen = player.press("")
+  for words in ["The bees have been told", "Son of Ann and Samuel.", "Married Kezia Sandcombe."] {
+    expect screen.contains(words)
+  }
+}
+
+test "the target's memorial is shown once, below and with no digits, if there are 35 rows" {
+  var player = Player.new((120, 35))
+  player.mark([matthew])
+  elsie = copy player.app.people()[player.app.attempt().challenge.target]
+  heading = inscription.heading(elsie)
+  (above, some(below)) = player.press("").cut_text(heading) else panic("hers is shown")
+  expect heading.starts_with("Elsie Carrfield") and above.contains("Married Kezia Sandcombe.")
+  for stay in elsie.stays { expect below.contains("│     {inscription.stay_line(stay)}") }
+
+  expect not player.resize((120, 34)).contains(heading)
+  _ = player.resize((120, 35))
+  expect player.press("t").count(heading) == 1
+}
+
+test "someone who died at 18 was \"Lent, not given\", and someone who died at 19 wasn't" {
+  var player = Player.new((120, 24))
+  for (name, died, was_lent) in [
+    ("Daniel Carrfield 1833", 1851, true),
+    ("Hannah Hollow 1842", 1861, false),
+  ] {
+    player.select(name)
+    expect player.selected().died == died
+    expect player.press("").contains("Lent, not given") == was_lent
   }
 }

@@ -72,3 +72,9 @@ test "on any screen, y or Y answers q by quitting, and any other key by changing
     if not player.session.has_quit() { expect after == before and player.app == start.app }
   }
 }
+
+test "with no save, q quits at once after a hint on an empty chain" {
+  var player = Player.new()
+  _ = player.press("hq")
+  expect player.session.has_quit()
+}
