@@ -1,11 +1,12 @@
-// The state of the game, and what the player can do to it. This knows nothing about the terminal.
+// The state of the game, and what the player can do to it. This knows nothing about the terminal or
+// the disk.
 import ./attempt { Attempt, Gap, Hint }
 import ./cemetery { Cemetery }
 import ./chains { leaves_out }
 import ./inscription
 import ./lens { Lens }
 import ./lives { Life, Person }
-import ./save { Flaw, Marks, Progress, Save, Saving }
+import ./save { Flaw, Marks, Progress, Save }
 import ./scroll { Scroll }
 import ./telling { Link }
 
@@ -20,10 +21,6 @@ pub type App {
   // Each story's best finished attempt, if it has had one.
   pub readonly bests: List<Attempt?>,
   last_changed: Size = 0,
-  pub saving: Saving = :off,
-  // The save's contents as this game last read or wrote them, if it has. There's more than one only
-  // after a failed write, if the disk couldn't say which it was left with.
-  pub own_saves: List<List<u8>> = [],
   pub is_choosing: Bool = true,
   pub is_reading_best: Bool = false,
   pub is_reading_help: Bool = false,
@@ -102,14 +99,9 @@ pub fn App.to_save(self) -> Save {
   Save { cemetery: @cemetery.number, last_changed: @last_changed, stories }
 }
 
-// Nothing differs from `before`, except the question about quitting and what's known of the save.
+// Nothing differs from `before`, except the question about quitting.
 pub spec fn App.has_same_game(self, before: App) -> Bool {
-  identical(self, App {
-    ..before,
-    is_asking_to_quit: @is_asking_to_quit,
-    saving: @saving,
-    own_saves: @own_saves,
-  })
+  identical(self, App { ..before, is_asking_to_quit: @is_asking_to_quit })
 }
 
 // Goes to the current story, where its chain was left.
@@ -152,6 +144,8 @@ pub fn App.attempt(self) -> read Attempt {
   @attempts[@story]
 }
 
+// With --no-save, this is what q asks about losing. A hint on an empty chain isn't worth asking
+// about there, since it could only count against a chain in this sitting.
 pub fn App.has_chain_or_best(self) -> Bool {
   claim result
     == ((any attempt in @attempts { attempt.chain.size > 0 })
@@ -160,6 +154,8 @@ pub fn App.has_chain_or_best(self) -> Bool {
   @attempts.any(attempt => not attempt.chain.is_empty()) or @bests.any(best => best is not none)
 }
 
+// With saving on, this is what q has to keep. It includes a hint on an empty chain, since that
+// still counts against the chain at the next start.
 pub fn App.has_progress(self) -> Bool {
   claim result == (@has_chain_or_best() or any attempt in @attempts { attempt.is_hinted })
 

@@ -10,7 +10,7 @@ const ctrl_c = Event.key(:char('c'), :ctrl)
 
 // This sees every key before the screen does. `has_room` is false if the window is too small, and
 // `file` is none with --no-save.
-pub fn intercept(edit app: App, file: read SaveFile?, event: Event, has_room: Bool) -> Outcome {
+pub fn intercept(edit app: App, edit file: SaveFile?, event: Event, has_room: Bool) -> Outcome {
   spec before = old app
   spec is_q = event is :key(:char('q'), :plain)
   spec is_yes = event is :key(:char('y' | 'Y'), :plain)
@@ -24,11 +24,11 @@ pub fn intercept(edit app: App, file: read SaveFile?, event: Event, has_room: Bo
 
   // A chain or a best is only lost by saying yes to the question.
   claim if is_q and not before.is_asking_to_quit {
-    if file is some(opened) {
+    if old file is some(opened) {
       if result is :quits {
         opened.has_kept(before) or not before.has_progress()
       } else {
-        app.saving is :failed(_)
+        file?.status == :failed
       }
     } else {
       (result is :quits) == not before.has_chain_or_best()
@@ -39,9 +39,10 @@ pub fn intercept(edit app: App, file: read SaveFile?, event: Event, has_room: Bo
   claim (result is :passed_on)
     == (event == ctrl_c or (has_room and not is_q and not before.is_asking_to_quit))
   claim if result is :taken { app.has_same_game(before) }
-  claim if before.is_asking_to_quit or not is_q or file is none {
-    app.saving == before.saving and app.own_saves == before.own_saves
-  }
+  claim if before.is_asking_to_quit or not is_q or old file is none { identical(file, old file) }
+
+  // No key turns saving off.
+  claim (file is none) == (old file is none)
 
   was_asking = replace(edit app.is_asking_to_quit, false)
   if event == ctrl_c { return :passed_on }
@@ -50,8 +51,8 @@ pub fn intercept(edit app: App, file: read SaveFile?, event: Event, has_room: Bo
   }
 
   if event is :key(:char('q'), :plain) {
-    is_safe = if file is some(opened) {
-      opened.save_to_quit(edit app)
+    is_safe = if edit file is some(opened) {
+      opened.save_to_quit(app)
     } else {
       not app.has_chain_or_best()
     }

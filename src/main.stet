@@ -10,7 +10,7 @@ import terminal
 import extra/term_ui as ui
 import ./app { App }
 import ./cemetery { Cemetery }
-import ./save_file { Refusal, SaveFile }
+import ./save_file { Refusal, SaveFile, SaveLock }
 import ./view
 
 // Pass a story across four centuries, through people who could have met.
@@ -25,22 +25,25 @@ Options is cli.Cli {
 }
 
 // After it has made the folder and taken the lock, the game changes files in only one place.
-claim never uses files except [files.read, SaveFile.open, SaveFile.write]
+claim never uses files except [files.read, SaveLock.acquire, SaveFile.write]
+
+// All that the view may change. `file` is none with --no-save.
+type State { app: App, file: SaveFile? }
 
 // How long the program has to finish after a signal such as SIGTERM.
 const time_to_stop = 5s
 
 // Takes over the terminal, runs the view until it ends, and then puts the terminal back.
-fn run_on_screen(edit app: App, file: SaveFile?) -> ui.Ending {
+fn run_on_screen(edit state: State) -> ui.Ending {
   (ending, received) = terminal.full_screen(time_to_stop, screen => with ScreenIo = screen.io() {
     ui.run(
-      edit app,
+      edit state,
       ui.Options { uses_mouse: false, uses_alt: false },
       (edit draft, edit provider) => {
-        with ui.View = edit provider { view.show(edit draft, file) }
+        with ui.View = edit provider { view.show(edit draft.app, edit draft.file) }
 
         // The view runs once more after a key, so a change is only painted when this has ended.
-        if file is some(opened) { opened.save_changes(edit draft) }
+        if edit draft.file is some(file) { file.save_changes(draft.app) }
       },
     )
   })
@@ -51,8 +54,8 @@ fn run_on_screen(edit app: App, file: SaveFile?) -> ui.Ending {
 }
 
 // Returns the exit status.
-fn play(take app: App, file: SaveFile?) -> u8 {
-  ending = run_on_screen(edit app, file) catch e {
+fn play(take state: State) -> u8 {
+  ending = run_on_screen(edit state) catch e {
     return io.report(1, "within-living-memory: can't use the terminal: {e}")
   }
 
@@ -70,14 +73,17 @@ fn home_folder() -> Path {
 }
 
 fn play_with_saving(options: Options) -> u8 {
-  file = SaveFile.open(options.saves?.path() else home_folder(), options.cemetery)
-  app = save_file.load(file.path, Cemetery.new(options.cemetery))
-  play(app, take file)
+  lock = SaveLock.acquire(options.saves?.path() else home_folder(), options.cemetery)
+  (app, file) = save_file.load(lock, Cemetery.new(options.cemetery))
+  play(State { app, file })
 }
 
 pub fn main() -> u8 {
   options = cli.read<Options>("within-living-memory") catch e { return cli.report(e) }
-  if options.no_save { return play(App.new(Cemetery.new(options.cemetery)), none) }
+  if options.no_save {
+    return play(State { app: App.new(Cemetery.new(options.cemetery)), file: none })
+  }
+
   play_with_saving(options) catch refusal {
     reason = system.unquoted_line(refusal.reason)
     io.report(1, "within-living-memory: {reason}. Use --no-save to play without saving.")

@@ -12,16 +12,6 @@ pub data Marks { people: List<Person>, is_hinted: Bool }
 
 pub Save is Json { is_saved = true }
 
-// How the last try at saving went, and what it was to save.
-pub type Saving = off | saved(Save) | failed(Save)
-
-pub fn Saving.last_tried(self) -> Save? {
-  match self {
-    :off => none
-    :saved(save) | :failed(save) => save
-  }
-}
-
 // Why a save can't be used.
 pub table Flaw     | message: Str {
   cut_short        | "is cut short"

@@ -6,65 +6,73 @@ import ./keys
 
 with Fs, Disk, FileInfo, FileControl = FakeDisk.new()
 
-fn mark_one(edit app: App, file: SaveFile) {
+const save_name = "saves/cemetery-1.json"
+
+fn on_disk() -> List<u8>? { Fs.files.get(save_name) }
+
+fn saved_game(cemetery: Cemetery) -> App {
+  find_game(save_name, cemetery)?.game else panic("there's a save")
+}
+
+fn mark_one(edit app: App, edit file: SaveFile) {
   app.ask_for_hint()
   app.mark()
-  file.save_changes(edit app)
+  file.save_changes(app)
 }
 
 // Starts again with no save, and marks one person.
-fn begin(cemetery: Cemetery, file: SaveFile) -> App {
-  io.remove(file.path)
-  var app = load(file.path, cemetery)
-  mark_one(edit app, file)
-  expect app.saving is :saved(_)
-  app
+fn begin(cemetery: Cemetery, lock: SaveLock) -> (App, SaveFile) {
+  io.remove(save_name)
+  var (app, file) = load(lock, cemetery)
+  mark_one(edit app, edit file)
+  expect file.status is :saved
+  (app, file)
 }
 
 test "nothing is written until something changes, even after a failure" {
-  file = SaveFile.open("saves", 1)
+  lock = SaveLock.acquire("saves", 1)
   after_opening = Fs.changes_tried
-  var app = load(file.path, Cemetery.new(1))
+  var (app, file) = load(lock, Cemetery.new(1))
   app.open_story()
-  file.save_changes(edit app)
+  file.save_changes(app)
   expect Fs.changes_tried == after_opening
 
   Fs.free_bytes = 0
-  mark_one(edit app, file)
+  mark_one(edit app, edit file)
   tried = Fs.changes_tried
-  file.save_changes(edit app)
+  file.save_changes(app)
   expect tried > after_opening and Fs.changes_tried == tried
 }
 
 test "a save takes fewer than the ten steps at which other tests fail it or cut the power" {
-  file = SaveFile.open("saves", 1)
-  var app = begin(Cemetery.new(1), file)
+  lock = SaveLock.acquire("saves", 1)
+  var (app, file) = begin(Cemetery.new(1), lock)
   before = Fs.changes_tried
-  mark_one(edit app, file)
+  mark_one(edit app, edit file)
   expect Fs.changes_tried - before < 10
 }
 
 test "whichever step of a save fails, nothing counts as saved unless the next start would have it" {
   cemetery = Cemetery.new(1)
-  file = SaveFile.open("saves", 1)
+  lock = SaveLock.acquire("saves", 1)
   var spared = 0, replaced = 0
   for step in 0..10 {
-    var app = begin(cemetery, file)
+    var (app, file) = begin(cemetery, lock)
     Fs.failing_changes = [step]
-    mark_one(edit app, file)
+    mark_one(edit app, edit file)
     Fs.failing_changes = []
-    is_replaced = load(file.path, cemetery).attempts == app.attempts
-    if app.saving is :saved(_) {
-      expect is_replaced and file.save_to_quit(edit app)
+    is_replaced = saved_game(cemetery).attempts == app.attempts
+    if file.status is :saved {
+      expect is_replaced and file.save_to_quit(app)
       continue
     }
 
     // Taking the mark back doesn't make up for a failed save that had replaced the old one.
     Fs.free_bytes = 0
-    expect file.save_to_quit(edit app) == is_replaced
+    expect file.save_to_quit(app) == is_replaced
     app.take_back()
-    file.save_changes(edit app)
-    expect app.saving is :failed(_) and file.save_to_quit(edit app) == not is_replaced
+    file.save_changes(app)
+    expect file.status is :failed and file.save_to_quit(app) == not is_replaced
     Fs.free_bytes = 1_000_000
     if is_replaced { replaced += 1 } else { spared += 1 }
   }
@@ -77,14 +85,14 @@ test "a power cut at any step of a save leaves the old save or the new one, whol
   var sizes = Set<Int>()
   for step in 0..10 {
     for way_to_lose in 0..10 {
-      file = SaveFile.open("saves", 1)
-      var app = begin(cemetery, file)
+      lock = SaveLock.acquire("saves", 1)
+      var (app, file) = begin(cemetery, lock)
       before = app.to_save()
       Disk.power_loss_after = step
-      mark_one(edit app, file)
+      mark_one(edit app, edit file)
       Disk.restart(way_to_lose)
-      found = load(file.path, cemetery).to_save()
-      expect found == app.to_save() or (found == before and app.saving is :failed(_))
+      found = saved_game(cemetery).to_save()
+      expect found == app.to_save() or (found == before and file.status is :failed)
       sizes.add(found.stories[0].chain.people.size)
     }
   }
@@ -94,30 +102,27 @@ test "a power cut at any step of a save leaves the old save or the new one, whol
 
 test "whenever the disk stops answering during a save, the next change is saved" {
   cemetery = Cemetery.new(1)
-  file = SaveFile.open("saves", 1)
+  lock = SaveLock.acquire("saves", 1)
   var outcomes = Set<(Bool, Bool)>()
   for step in 0..40 {
-    var app = begin(cemetery, file)
+    var (app, file) = begin(cemetery, lock)
     before = on_disk()
     Fs.failing_calls = [step] + List.filled(99, 0)
-    mark_one(edit app, file)
+    mark_one(edit app, edit file)
     Fs.failing_calls = []
-    outcomes.add((app.saving is :saved(_), on_disk() != before))
-    mark_one(edit app, file)
-    expect app.saving is :saved(_) and load(file.path, cemetery).attempts == app.attempts
+    outcomes.add((file.status is :saved, on_disk() != before))
+    mark_one(edit app, edit file)
+    expect file.status is :saved and saved_game(cemetery).attempts == app.attempts
   }
 
   // Some saves failed before they had replaced the old one, some failed after, and some worked.
   expect outcomes == Set.of([(false, false), (false, true), (true, true)])
 }
 
-const save_name = "saves/cemetery-1.json"
-
-fn on_disk() -> List<u8>? { Fs.files.get(save_name) }
-
 // A game that's watched from outside. `own` is the save that it began with or last left on the
 // disk, and `backups` has every save that it has left there.
 type Watched {
+  lock: SaveLock,
   file: SaveFile,
   app: App,
   own: List<u8>?,
@@ -133,9 +138,9 @@ fn Watched.start(cemetery: Cemetery, edit rng: Rng) -> Watched {
     io.save(save_name, " {json.encode(App.new(cemetery).to_save())}")
   }
 
-  file = SaveFile.open("saves", 1)
-  app = load(file.path, cemetery)
-  Watched { file, app, own: on_disk(), is_untouched: on_disk() is none }
+  lock = SaveLock.acquire("saves", 1)
+  (app, file) = load(lock, cemetery)
+  Watched { lock, file, app, own: on_disk(), is_untouched: on_disk() is none }
 }
 
 fn Watched.may_write(self) -> Bool { on_disk() is none or on_disk() == @own }
@@ -181,8 +186,8 @@ fn Watched.change(edit self, edit rng: Rng) {
   }
 
   may_write = @may_write()
-  could_save = @watch(edit rng, (edit game) => game.file.save_changes(edit game.app))
-  if @app.saving is :saved(_) {
+  could_save = @watch(edit rng, (edit game) => game.file.save_changes(game.app))
+  if @file.status is :saved {
     expect may_write and on_disk() == json.encode(@app.to_save()).into_bytes()
   } else {
     expect not could_save
@@ -207,13 +212,16 @@ test "whatever else changes the save, a game writes over its own and no other" {
 }
 
 fn Watched.is_kept(self) -> Bool {
-  next = load(@file.path, @app.cemetery) catch _ { return false }
-  on_disk() is not none and next.attempts == @app.attempts and next.bests == @app.bests
+  if on_disk() is none { return false }
+  next = saved_game(@app.cemetery) catch _ { return false }
+  next.attempts == @app.attempts and next.bests == @app.bests
 }
 
 fn Watched.press(edit self, key: Char) {
-  _ = keys.intercept(edit @app, @file, Event.key(:char(key), :plain), has_room: true)
-  @file.save_changes(edit @app)
+  var file: SaveFile? = @file
+  _ = keys.intercept(edit @app, edit file, Event.key(:char(key), :plain), has_room: true)
+  @file = file else panic("no key turns saving off")
+  @file.save_changes(@app)
 }
 
 type Answer = quit | saved_and_quit | asked
@@ -227,9 +235,9 @@ fn Watched.try_to_quit(edit self, edit rng: Rng) -> Answer {
     return if was_safe { :quit } else { :saved_and_quit }
   }
 
-  expect not was_safe and not could_save and @app.saving is :failed(_)
+  expect not was_safe and not could_save and @file.status is :failed
   @press('n')
-  expect not @app.is_asking_to_quit and @app.saving is :failed(_)
+  expect not @app.is_asking_to_quit and @file.status is :failed
   :asked
 }
 
@@ -254,15 +262,15 @@ test "q quits once the next start would have my progress, and only asks if it ca
 }
 
 test "a save that becomes a link during play is left alone, and q doesn't trust it" {
-  file = SaveFile.open("saves", 1)
-  var app = begin(Cemetery.new(1), file)
+  lock = SaveLock.acquire("saves", 1)
+  var (app, file) = begin(Cemetery.new(1), lock)
   before = on_disk()
   io.rename(save_name, "saves/beside.json")
   targets: List<Path> = ["beside.json", "nothing.json"]
   file_details.make_symlink(each(targets), at: save_name)
-  expect not file.save_to_quit(edit app)
+  expect not file.save_to_quit(app)
 
-  mark_one(edit app, file)
-  expect app.saving is :failed(_) and io.stat_no_follow(save_name)?.kind == :link
+  mark_one(edit app, edit file)
+  expect file.status is :failed and io.stat_no_follow(save_name)?.kind == :link
   expect io.read("saves/beside.json") == before and not io.exists("saves/nothing.json")
 }

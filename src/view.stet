@@ -24,31 +24,42 @@ const quit_question = "Quit and lose your chains? y quits, any other key goes ba
 const size_request = "Enlarge the window to at least {min_columns} by {min_rows}."
 
 // This runs again after every key, so it changes the state only inside a handler.
-pub fn show(edit app: App, file: SaveFile?) {
+pub fn show(edit app: App, edit file: SaveFile?) {
   ui.with_size((columns, rows) => {
     has_room = columns >= min_columns and rows >= min_rows
     ui.intercept_keys(event => {
-      outcome = keys.intercept(edit app, file, event, has_room)
+      outcome = keys.intercept(edit app, edit file, event, has_room)
       if outcome is :quits { ui.quit() }
       outcome is not :passed_on
     })
 
-    if has_room { current_screen(edit app) } else { covered_screen(edit app) }
+    is_unsaved = file?.status == :failed
+    if has_room {
+      current_screen(edit app, is_unsaved)
+    } else {
+      covered_screen(edit app, is_unsaved)
+    }
   })
 }
 
 // The screen is still laid out behind the message, or the help and the journey would forget how far
 // they had been read. It's kept short, since a tall window would scroll them back.
-fn covered_screen(edit app: App) {
-  ui.column(width: :fixed(min_columns), height: :fixed(min_rows), () => current_screen(edit app))
+fn covered_screen(edit app: App, is_unsaved: Bool) {
+  ui.column(
+    width: :fixed(min_columns),
+    height: :fixed(min_rows),
+    () => current_screen(edit app, is_unsaved),
+  )
   ui.overlay(:top_left, width: :fill, height: :fill, () => {
-    warning = if app.saving is :failed(_) { "{not_saved} " } else { "" }
+    warning = if is_unsaved { "{not_saved} " } else { "" }
     ui.text(if app.is_asking_to_quit { "{warning}{quit_question}" } else { size_request })
   })
 }
 
-fn current_screen(edit app: App) {
-  if app.is_reading_help {
+// Each screen draws all but the last row, acts on its keys, and returns the list of them to go
+// there.
+fn current_screen(edit app: App, is_unsaved: Bool) {
+  usual_keys = if app.is_reading_help {
     help_screen(edit app)
   } else if app.is_reading_best {
     best_screen(edit app)
@@ -60,13 +71,14 @@ fn current_screen(edit app: App) {
     scroll_screen(edit app)
   }
 
+  key_line(app, is_unsaved, usual_keys)
   if ui.is_pressed(:char('?')) { app.is_reading_help = not app.is_reading_help }
   if ui.is_pressed(:char('m')) { app.go_to_menu() }
 }
 
 // The last row of every screen says which keys work, after a warning if the last save failed.
-fn key_line(app: App, usual_keys: Str) {
-  warning = if app.saving is :failed(_) { " {not_saved} " } else { "" }
+fn key_line(app: App, is_unsaved: Bool, usual_keys: Str) {
+  warning = if is_unsaved { " {not_saved} " } else { "" }
   ui.row(height: :fixed(1), () => {
     ui.label(warning, style: ink.refusal)
     ui.with_size((columns, _) => {
@@ -85,41 +97,41 @@ fn keys_that_fit(listed: Str, columns: Int) -> Str {
   if listed.char_count() <= columns { listed } else { keys_that_fit(rest, columns) }
 }
 
-fn help_screen(edit app: App) {
+fn help_screen(edit app: App) -> Text {
   help.show()
-  key_line(app, "↑↓ read  Esc back  q quit")
   if ui.is_pressed(:escape) or ui.is_pressed(:enter) { app.is_reading_help = false }
+  "↑↓ read  Esc back  q quit"
 }
 
-fn menu_screen(edit app: App) {
+fn menu_screen(edit app: App) -> Text {
   menu.show(edit app)
-  key_line(app, "↑↓ choose  Enter play  b best  ? help  q quit")
   if ui.is_pressed(:enter) { app.open_story() }
   if ui.is_pressed(:char('b')) { app.open_best() }
+  "↑↓ choose  Enter play  b best  ? help  q quit"
 }
 
-fn journey_screen(edit app: App) {
+fn journey_screen(edit app: App) -> Text {
   finale.show(app.attempt(), app.tells_shortest)
-  ending_keys(edit app, "u undo  Enter next story")
   if ui.is_pressed(:enter) { app.finish_story() }
   if is_undo_pressed() { app.take_back() }
+  ending_keys(edit app, "u undo  Enter next story")
 }
 
-fn best_screen(edit app: App) {
+fn best_screen(edit app: App) -> Text {
   finale.show(app.bests[app.story] else panic("b only opens a best"), app.tells_shortest)
-  ending_keys(edit app, "Esc back")
   if ui.is_pressed(:enter) or ui.is_pressed(:escape) { app.go_to_menu() }
+  ending_keys(edit app, "Esc back")
 }
 
-fn ending_keys(edit app: App, ways_out: Str) {
+fn ending_keys(edit app: App, ways_out: Str) -> Text {
   other = if app.tells_shortest { "your journey" } else { "the shortest journey" }
-  key_line(app, "↑↓ read  s {other}  {ways_out}  q quit")
   if ui.is_pressed(:char('s')) { app.tells_shortest = not app.tells_shortest }
+  "↑↓ read  s {other}  {ways_out}  q quit"
 }
 
 fn is_undo_pressed() -> Bool { ui.is_pressed(:backspace) or ui.is_pressed(:char('u')) }
 
-fn scroll_screen(edit app: App) {
+fn scroll_screen(edit app: App) -> Text {
   ui.with_size((columns, _) => {
     banner.show(app.attempt(), columns)
     lens_line(app)
@@ -135,7 +147,6 @@ fn scroll_screen(edit app: App) {
   })
 
   status_line(app)
-  key_line(app, "↑↓ move  +- zoom  Tab narrow  Enter mark  u undo  x drop  h hint  m menu  ? help")
   if ui.is_pressed(:enter) { app.mark() }
   if is_undo_pressed() { app.take_back() }
   if ui.is_pressed(:char('x')) { app.drop_selected() }
@@ -148,6 +159,7 @@ fn scroll_screen(edit app: App) {
   if ui.is_pressed(:char('h')) { app.ask_for_hint() }
   if ui.is_pressed(:char('t')) { app.go_to_target() }
   if ui.is_pressed(:char('c')) { app.go_to_previous() }
+  "↑↓ move  +- zoom  Tab narrow  Enter mark  u undo  x drop  h hint  m menu  ? help"
 }
 
 fn lens_line(app: App) {

@@ -1,7 +1,10 @@
 // The help, and the list of keys in the last row.
+import system { FakeDisk }
 import /src/key_codes { down, end }
 import /src/screen_text { question, unwrapped }
 import ./player { Player, ways_to_each_screen }
+
+with Fs, Disk, FileInfo, FileControl = FakeDisk.new()
 
 test "the help covers the game until it's closed" {
   var player = Player.new()
@@ -40,7 +43,7 @@ test "after a failed save, every screen's last row says so, and has no word cut 
   for columns in 80..=95 {
     usual = copy player.resize((columns, 20))
     var failing = copy player
-    failing.app.saving = :failed(player.app.to_save())
+    failing.fail_to_save()
     warned = failing.press("")
     expect warned.lines()[..19] == usual.lines()[..19] and not usual.contains("Not saved.")
 

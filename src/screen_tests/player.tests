@@ -1,11 +1,13 @@
 // The tests in this folder play the game through its view, with no terminal. Each file has one
 // subject, and this one has the helpers that they share.
+import io
 import extra/term_ui as ui
 import /src/app { App }
 import /src/cemetery { Cemetery }
 import /src/inscription
 import /src/key_codes { down, end }
 import /src/lives { Life, Person }
+import /src/save_file { SaveFile, SaveLock }
 import /src/screen_text { flood, menu_result }
 import /src/telling { Link }
 import /src/view
@@ -33,7 +35,7 @@ pub const ways_to_each_screen = [
   "h\rh\rh\ruuumb" + down,  // a best, with nobody marked any more
 ]
 
-pub data Player { app: App, session: ui.Session }
+pub data Player { app: App, session: ui.Session, file: SaveFile? = none }
 
 // Starts as with --no-save, and opens the first story.
 pub fn Player.new(size: (Int, Int) = (80, 24), cemetery: u32 = 1) -> Player {
@@ -46,7 +48,7 @@ pub fn Player.new(size: (Int, Int) = (80, 24), cemetery: u32 = 1) -> Player {
 pub fn Player.press(edit self, keys: Str) -> Text {
   @session.send_keys(keys)
   @session
-    .render((edit provider) => with ui.View = edit provider { view.show(edit @app, none) })
+    .render((edit provider) => with ui.View = edit provider { view.show(edit @app, edit @file) })
     .text()
 }
 
@@ -54,6 +56,15 @@ pub fn Player.press(edit self, keys: Str) -> Text {
 pub fn Player.resize(edit self, size: (Int, Int)) -> Text {
   @session.resize(size)
   @press("")
+}
+
+// Turns saving on, and has the first try fail, since its folder is gone. The test needs a fake
+// disk.
+pub fn Player.fail_to_save(edit self) {
+  var (_, file) = save_file.load(SaveLock.acquire("saves", 1), @app.cemetery)
+  io.remove_tree("saves")
+  file.save_changes(@app)
+  @file = file
 }
 
 pub fn Player.selected(self) -> read Life { @app.people()[@app.scroll.selected()] }

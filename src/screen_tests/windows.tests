@@ -1,7 +1,10 @@
 // Windows that are too small, and resizing.
+import system { FakeDisk }
 import /src/key_codes { down, end, every_key, up }
 import /src/screen_text { question, unwrapped }
 import ./player { Player, ways_to_each_screen }
+
+with Fs, Disk, FileInfo, FileControl = FakeDisk.new()
 
 const request = "Enlarge the window to at least 80 by 20."
 
@@ -47,7 +50,7 @@ test "in a small window, all of the request and the question can be read, and y 
 test "after a failed save, the question in a small window says so too" {
   var player = Player.new()
   _ = player.press("h\r")
-  player.app.saving = :failed(player.app.to_save())
+  player.fail_to_save()
   expect unwrapped(player.resize((30, 10))) == request
   expect unwrapped(player.press("q")) == "Not saved. {question}"
 }
