@@ -13,6 +13,12 @@ import ./telling { Link }
 // A reply to the last key, which is shown until the screen gets another.
 pub type Notice = refused | cannot_drop(Gap) | hint(Hint)
 
+pub type Screen =
+  | menu
+  | story               // It's the scroll until the story's chain is finished, and then its ending.
+  | best(Attempt)       // This is shown as an ending that can only be read.
+  | help(over: Screen)  // Closing it goes back to the screen that it covers.
+
 pub type App {
   pub readonly cemetery: Cemetery,
   // There's an attempt for each story, and `story` is the position of the current one.
@@ -21,9 +27,7 @@ pub type App {
   // Each story's best finished attempt, if it has had one.
   pub readonly bests: List<Attempt?>,
   last_changed: Size = 0,
-  pub is_choosing: Bool = true,
-  pub is_reading_best: Bool = false,
-  pub is_reading_help: Bool = false,
+  pub readonly screen: Screen = :menu,
   pub is_asking_to_quit: Bool = false,
   pub scroll: Scroll,
   pub readonly lens: Lens = :everyone,
@@ -108,7 +112,7 @@ pub spec fn App.has_same_game(self, before: App) -> Bool {
 pub fn App.open_story(edit self) {
   claim @attempts == old @attempts
 
-  @is_choosing = false
+  @screen = :story
   @tells_shortest = false
   @look_through(:everyone)
   @go_to_teller()
@@ -118,20 +122,22 @@ pub fn App.open_story(edit self) {
 pub fn App.open_best(edit self) {
   claim @attempts == old @attempts and @bests == old @bests
 
-  if @bests[@story] is none { return }
-  @is_reading_best = true
+  best = @bests[@story] else return
+  @screen = :best(best)
   @tells_shortest = false
 }
 
-pub fn App.go_to_menu(edit self) {
-  (@is_choosing, @is_reading_best, @is_reading_help) = (true, false, false)
+pub fn App.toggle_help(edit self) {
+  @screen = if @screen is :help(covered) { covered } else { :help(@screen) }
 }
+
+pub fn App.go_to_menu(edit self) { @screen = :menu }
 
 // Goes back to the stories, and offers the next one.
 pub fn App.finish_story(edit self) {
   claim @attempts == old @attempts
 
-  @is_choosing = true
+  @go_to_menu()
   @story = (@story + 1) % @attempts.size
 }
 

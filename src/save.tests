@@ -43,7 +43,7 @@ test "a game comes back with its chains, hints and bests, on the story that last
   app.story = 5
   back = read_back(app.cemetery, json.encode(app.to_save()))
   expect back.attempts == app.attempts and back.bests == app.bests
-  expect back.story == 1 and back.is_choosing and back.to_save() == app.to_save()
+  expect back.story == 1 and back.screen is :menu and back.to_save() == app.to_save()
 }
 
 test "a story changes by a mark, a first hint or taking someone back, and by nothing else" {

@@ -2,6 +2,7 @@
 import extra/term_ui as ui
 import ./advice
 import ./app { App }
+import ./attempt { Attempt }
 import ./banner
 import ./bars
 import ./finale
@@ -59,20 +60,16 @@ fn covered_screen(edit app: App, is_unsaved: Bool) {
 // Each screen draws all but the last row, acts on its keys, and returns the list of them to go
 // there.
 fn current_screen(edit app: App, is_unsaved: Bool) {
-  usual_keys = if app.is_reading_help {
-    help_screen(edit app)
-  } else if app.is_reading_best {
-    best_screen(edit app)
-  } else if app.is_choosing {
-    menu_screen(edit app)
-  } else if app.attempt().is_solved() {
-    journey_screen(edit app)
-  } else {
-    scroll_screen(edit app)
+  usual_keys = match app.screen {
+    :menu => menu_screen(edit app)
+    :story if app.attempt().is_solved() => journey_screen(edit app)
+    :story => scroll_screen(edit app)
+    :best(best) => best_screen(edit app, best)
+    :help(_) => help_screen(edit app)
   }
 
   key_line(app, is_unsaved, usual_keys)
-  if ui.is_pressed(:char('?')) { app.is_reading_help = not app.is_reading_help }
+  if ui.is_pressed(:char('?')) { app.toggle_help() }
   if ui.is_pressed(:char('m')) { app.go_to_menu() }
 }
 
@@ -99,7 +96,7 @@ fn keys_that_fit(listed: Str, columns: Int) -> Str {
 
 fn help_screen(edit app: App) -> Text {
   help.show()
-  if ui.is_pressed(:escape) or ui.is_pressed(:enter) { app.is_reading_help = false }
+  if ui.is_pressed(:escape) or ui.is_pressed(:enter) { app.toggle_help() }
   "↑↓ read  Esc back  q quit"
 }
 
@@ -117,8 +114,8 @@ fn journey_screen(edit app: App) -> Text {
   ending_keys(edit app, "u undo  Enter next story")
 }
 
-fn best_screen(edit app: App) -> Text {
-  finale.show(app.bests[app.story] else panic("b only opens a best"), app.tells_shortest)
+fn best_screen(edit app: App, best: Attempt) -> Text {
+  finale.show(best, app.tells_shortest)
   if ui.is_pressed(:enter) or ui.is_pressed(:escape) { app.go_to_menu() }
   ending_keys(edit app, "Esc back")
 }
