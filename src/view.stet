@@ -20,9 +20,13 @@ const min_rows = 20
 // A screen this wide has room for the memorial beside the scroll.
 const wide_columns = 120
 
-const not_saved = "Not saved."
-const quit_question = "Quit and lose your chains? y quits, any other key goes back."
 const size_request = "Enlarge the window to at least {min_columns} by {min_rows}."
+
+// What the game has to say, whichever screen is up.
+table Alert     | text: Str {
+  not_saved     | "Not saved."
+  quit_question | "Quit and lose your chains? y quits, any other key goes back."
+}
 
 // This runs again after every key, so it changes the state only inside a handler.
 pub fn show(edit app: App, edit file: SaveFile?) {
@@ -34,32 +38,35 @@ pub fn show(edit app: App, edit file: SaveFile?) {
       outcome is not :passed_on
     })
 
-    is_unsaved = file?.status == :failed
-    if has_room {
-      current_screen(edit app, is_unsaved)
-    } else {
-      covered_screen(edit app, is_unsaved)
-    }
+    alerts = current_alerts(app, file)
+    if has_room { current_screen(edit app, alerts) } else { covered_screen(edit app, alerts) }
   })
+}
+
+// Returns them in the order that they're shown in.
+fn current_alerts(app: App, file: SaveFile?) -> List<Alert> {
+  var alerts = List<Alert>()
+  if file?.status == :failed { alerts.push(:not_saved) }
+  if app.is_asking_to_quit { alerts.push(:quit_question) }
+  alerts
 }
 
 // The screen is still laid out behind the message, or the help and the journey would forget how far
 // they had been read. It's kept short, since a tall window would scroll them back.
-fn covered_screen(edit app: App, is_unsaved: Bool) {
-  ui.column(
-    width: :fixed(min_columns),
-    height: :fixed(min_rows),
-    () => current_screen(edit app, is_unsaved),
-  )
+fn covered_screen(edit app: App, alerts: [Alert]) {
+  ui.column(width: :fixed(min_columns), height: :fixed(min_rows), () => {
+    current_screen(edit app, alerts)
+  })
+
   ui.overlay(:top_left, width: :fill, height: :fill, () => {
-    warning = if is_unsaved { "{not_saved} " } else { "" }
-    ui.text(if app.is_asking_to_quit { "{warning}{quit_question}" } else { size_request })
+    is_asking = alerts.has(:quit_question)
+    ui.text(if is_asking { alerts.map(alert => alert.text).join(" ") } else { size_request })
   })
 }
 
 // Each screen draws all but the last row, acts on its keys, and returns the list of them to go
 // there.
-fn current_screen(edit app: App, is_unsaved: Bool) {
+fn current_screen(edit app: App, alerts: [Alert]) {
   usual_keys = match app.screen {
     :menu => menu_screen(edit app)
     :story if app.attempt().is_solved() => journey_screen(edit app)
@@ -68,23 +75,26 @@ fn current_screen(edit app: App, is_unsaved: Bool) {
     :help(_) => help_screen(edit app)
   }
 
-  key_line(app, is_unsaved, usual_keys)
+  last_row(alerts, usual_keys)
   if ui.is_pressed(:char('?')) { app.toggle_help() }
   if ui.is_pressed(:char('m')) { app.go_to_menu() }
 }
 
-// The last row of every screen says which keys work, after a warning if the last save failed.
-fn key_line(app: App, is_unsaved: Bool, usual_keys: Str) {
-  warning = if is_unsaved { " {not_saved} " } else { "" }
+// The last row of every screen has any alerts, and says which keys work unless there's a question.
+fn last_row(alerts: [Alert], usual_keys: Str) {
   ui.row(height: :fixed(1), () => {
-    ui.label(warning, style: ink.refusal)
-    ui.with_size((columns, _) => {
-      if app.is_asking_to_quit {
-        ui.label(" {quit_question}", style: ink.selected)
-      } else {
-        ui.label(" {keys_that_fit(usual_keys, columns - 1)}", style: ink.faint)
+    for alert in alerts {
+      match alert {
+        :not_saved => ui.label(" {alert.text} ", style: ink.refusal)
+        :quit_question => ui.label(" {alert.text}", style: ink.selected, width: :fill)
       }
-    })
+    }
+
+    if not alerts.has(:quit_question) {
+      ui.with_size((columns, _) => {
+        ui.label(" {keys_that_fit(usual_keys, columns - 1)}", style: ink.faint)
+      })
+    }
   })
 }
 
