@@ -1,14 +1,9 @@
-// What the game tells the player about their task, and about the person they've selected.
+// The sentences below the scroll: a verdict on the selected person, a refusal to drop, or a hint.
 import ./attempt { Attempt, Gap, Hint }
-import ./challenge { Challenge }
-import ./journey
 import ./lives { Life, Person }
+import ./phrases { short_name, when_and_where }
 import ./places { site }
-import ./telling { Link, Scene, could_learn, could_tell, was_at }
-
-pub fn target_title(challenge: Challenge) -> Text { "the last {site(challenge.story.last_of).job}" }
-
-pub fn when_and_where(scene: Scene) -> Text { "in {scene.year} at {site(scene.place).name}" }
+import ./telling { Link, Scene, could_tell }
 
 // Says how the story could reach this person next, or why it can't.
 pub fn verdict(attempt: Attempt, person: Person) -> Text {
@@ -71,37 +66,7 @@ pub fn why_needed(attempt: Attempt, person: Person, gap: Gap) -> Text {
 }
 
 fn name_in_chain(attempt: Attempt, person: Person) -> Text {
-  journey.short_name(attempt.people(), attempt.chain, attempt.life(person))
-}
-
-// A clue to the end of the chain: this person could tell the target, if they knew in time.
-pub fn met_target(attempt: Attempt, person: Person) -> Bool {
-  // Someone who learns a story at seven can first tell it at eight.
-  spec people = attempt.challenge.people.value
-  claim result
-    == (person != attempt.challenge.target and any scene: Scene {
-      was_at(people[person], scene)
-        and scene.year - people[person].born >= 8
-        and could_learn(people[attempt.challenge.target], scene)
-    })
-
-  // The clue is never missing from the last teller of a solution.
-  claim every solution: List<Link> {
-    if attempt.challenge.is_solved_by(solution)
-        and solution.get(solution.size - 2)?.person == person
-        and person != attempt.challenge.target {
-      result
-    }
-  }
-
-  life = attempt.life(person)
-  target = attempt.challenge.target
-  person != target
-    and telling.first_chance(
-      life,
-      min(life.born + telling.remembering_age, life.died),
-      attempt.life(target),
-    ) is not none
+  short_name(attempt.people(), attempt.chain, attempt.life(person))
 }
 
 pub fn hint_text(attempt: Attempt, hint: Hint) -> Text {

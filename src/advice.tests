@@ -1,4 +1,5 @@
 import random
+import ./challenge { Challenge }
 import ./model
 import ./samples { attempt_among, life, story, village }
 
@@ -24,11 +25,6 @@ test "each refusal has its reason" {
   expect verdict(attempt, 4) == "Was never alive at the same time as Ann."
   expect verdict(attempt, 5) == "Last met Ann in 1707, but she can only tell it after 1708."
   expect verdict(attempt, 6) == "Last met Ann in 1770, but at 5 was too young to remember."
-}
-
-test "only those who could tell the target are said to have met them" {
-  attempt = larger_village_after([])
-  expect [0, 1, 2, 3, 4].filter(person => met_target(attempt, person)) == [2]
 }
 
 // How the verdict should begin, for someone who isn't in the chain.

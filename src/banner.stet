@@ -1,9 +1,9 @@
 // The top of the screen: the challenge, and the chain so far.
 import extra/term_ui as ui
 import extra/tui { Run }
-import ./advice
 import ./attempt { Attempt }
 import ./ink
+import ./phrases
 
 pub fn show(attempt: Attempt, columns: Size) {
   challenge = attempt.challenge
@@ -12,7 +12,7 @@ pub fn show(attempt: Attempt, columns: Size) {
       Run { text: " {challenge.story.title}", style: ink.story },
       Run { text: " must reach " },
       Run { text: "★ {attempt.life(challenge.target).name()}", style: ink.target },
-      Run { text: ", {advice.target_title(challenge)}" },
+      Run { text: ", {phrases.target_title(challenge)}" },
     ],
     wraps: false,
   )
@@ -26,7 +26,7 @@ pub fn show(attempt: Attempt, columns: Size) {
 // Leaves out the first people if they don't all fit.
 fn chain_line(attempt: Attempt, room: Int) -> Text {
   if attempt.chain.is_empty() {
-    return "Who saw it, {advice.when_and_where(attempt.challenge.story.event)}?"
+    return "Who saw it, {phrases.when_and_where(attempt.challenge.story.event)}?"
   }
 
   steps = attempt.chain.map(link => "{attempt.life(link.person).given_name} {link.scene.year} → ")

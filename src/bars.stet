@@ -1,7 +1,7 @@
 // Draws the scroll of lifetimes.
 import extra/tui { Frame }
-import ./advice
 import ./attempt { Attempt }
+import ./clue
 import ./ink
 import ./inscription
 import ./lives { Life, Person }
@@ -167,7 +167,7 @@ fn draw_person(
   if person == attempt.challenge.target {
     style = ink.target
     frame.put(1, row, "★", style)
-  } else if advice.met_target(attempt, person) {
+  } else if clue.met_target(attempt, person) {
     frame.put(1, row, "☆", ink.target)
   }
 

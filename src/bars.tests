@@ -1,4 +1,4 @@
-import ./samples { attempt_among, village, village_after }
+import ./samples { village, village_after }
 
 // Draws the people with `width` columns for the years.
 fn drawn(

@@ -1,12 +1,12 @@
 // The screen after a challenge is solved: the two chains one above the other, and then a journey.
 import extra/term_ui as ui
 import extra/tui { Frame }
-import ./advice
 import ./attempt { Attempt }
 import ./challenge { Challenge }
 import ./ink
 import ./journey { Chapter }
 import ./lives { Life }
+import ./phrases
 import ./telling { Link }
 import ./timeline { Timeline }
 
@@ -17,7 +17,7 @@ pub fn show(attempt: Attempt, tells_shortest: Bool) {
   challenge = attempt.challenge
   target = attempt.life(challenge.target)
   ui.label(
-    " {challenge.story.title} has reached {target.name()}, {advice.target_title(challenge)}",
+    " {challenge.story.title} has reached {target.name()}, {phrases.target_title(challenge)}",
     style: ink.story,
   )
 

@@ -1,6 +1,7 @@
 // Tells the story of a story: who passed it to whom, and what it became on the way.
 import ./challenge { Challenge }
 import ./lives { Life, Person, Role, Year }
+import ./phrases { short_name }
 import ./places { site }
 import ./telling { Link, Scene }
 
@@ -37,12 +38,6 @@ fn version(challenge: Challenge, index: Size, size: Size) -> Text? {
 fn witnessing(life: Life, event: Scene) -> Text {
   job = if role_at(life, event) is :pupil { "pupil" } else { site(event.place).job }
   "{life.name()}, {with_article(job)} aged {event.year - life.born}, saw it happen."
-}
-
-// A given name is enough, unless someone else in the chain has it too.
-pub fn short_name(people: [Life], chain: [Link], life: Life) -> Text {
-  bearers = chain.count(link => people[link.person].given_name == life.given_name)
-  if bearers > 1 { life.name() } else { life.given_name }
 }
 
 fn passing(people: [Life], chain: [Link], from: Link, to: Link) -> Text {

@@ -1,6 +1,6 @@
 // The ways to narrow the scroll down to some of its lives.
-import ./advice
 import ./attempt { Attempt }
+import ./clue
 import ./lives { Person, Place }
 import ./places { site }
 import ./scroll { are_in_order }
@@ -22,7 +22,7 @@ fn Lens.shows(self, attempt: Attempt, person: Person) -> Bool {
   match self {
     :everyone => true
     :listeners => attempt.chance_for(person) is not none or attempt.chain.last()?.person == person
-    :met_target => advice.met_target(attempt, person) or attempt.challenge.target == person
+    :met_target => clue.met_target(attempt, person) or attempt.challenge.target == person
     :place(place) => attempt.life(person).stays.any(stay => stay.place == place)
   }
 }
@@ -53,8 +53,7 @@ pub fn Lens.rows(self, attempt: Attempt) -> List<Person> {
   // The list of possible tellers has the target, and exactly those who have the clue.
   claim if self is :met_target {
     every person in 0..attempt.people().size {
-      result.has(person)
-        == (person == attempt.challenge.target or advice.met_target(attempt, person))
+      result.has(person) == (person == attempt.challenge.target or clue.met_target(attempt, person))
     }
   }
 

@@ -1,9 +1,9 @@
 // The opening screen, where the player chooses a story.
 import extra/term_ui as ui
-import ./advice
 import ./app { App }
 import ./attempt { Attempt }
 import ./ink
+import ./phrases
 import ./telling
 
 // With fewer rows, the margins above and below give way, so that the stories never have to scroll.
@@ -47,7 +47,7 @@ fn story_row(attempt: Attempt, best: Attempt?) {
   challenge = attempt.challenge
   ui.row(() => {
     ui.label("  {challenge.story.event.year}  {challenge.story.title}", width: :fixed(34))
-    ui.label("to {advice.target_title(challenge)}", width: :fill)
+    ui.label("to {phrases.target_title(challenge)}", width: :fill)
     status = if best is some(finished) { outcome(finished) } else { progress(attempt) }
     ui.label(" {status} ")
   })
