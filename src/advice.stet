@@ -4,6 +4,7 @@ import ./lives { Life, Person }
 import ./phrases { short_name, when_and_where }
 import ./places { site }
 import ./telling { Link, Scene, could_tell }
+import ./window
 
 // Says how the story could reach this person next, or why it can't.
 pub fn verdict(attempt: Attempt, person: Person) -> Text {
@@ -48,8 +49,9 @@ fn no_listener(teller: Life, link: Link, listener: Life) -> Text {
   }
 }
 
-// What the narrowest window has left, after the ✗.
-const refusal_columns = 77
+// A refusal comes after this mark, and has to fit in what's left of the narrowest window's row.
+pub const refusal_mark = " ✗ "
+const refusal_columns = window.min_columns - refusal_mark.char_count()
 
 pub fn why_needed(attempt: Attempt, person: Person, gap: Gap) -> Text {
   listener = name_in_chain(attempt, gap.listener)

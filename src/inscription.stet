@@ -57,7 +57,8 @@ const epitaphs = [
 ]
 
 pub fn epitaph(person: Person, life: Life) -> Str {
-  if life.died - life.born < 19 { "Lent, not given" } else { epitaphs[person % epitaphs.size] }
+  died_as_child = life.died - life.born < lives.adult_age
+  if died_as_child { "Lent, not given" } else { epitaphs[person % epitaphs.size] }
 }
 
 test "a memorial gives the homes first, and the quarter of the longest" {

@@ -3,6 +3,9 @@
 pub const first_year = 1530
 pub const last_year = 2025
 
+// Childhood ends at this age, when people may leave home, and those born elsewhere arrive.
+pub const adult_age = 19
+
 pub type Year = Int where first_year <= it <= last_year
 
 // A person's position in the cemetery's list of lives.

@@ -1,6 +1,6 @@
 // Invents a cemetery by living through the town's history a year at a time.
 import random { Rng }
-import ./lives { Life, Person, Place, Role, Sex, Stay, Year, first_year, last_year }
+import ./lives { Life, Person, Place, Role, Sex, Stay, Year, adult_age, first_year, last_year }
 import ./names
 import ./places { Quarter, site }
 
@@ -94,12 +94,11 @@ fn Town.add_birth(edit self, mother: Resident?) {
   @living.push(resident)
 }
 
-const arrival_age = 19
 const elder_age = 66
 
 fn lifespan(edit rng: Rng, is_native: Bool) -> Int {
-  if is_native and rng.chance(0.08) { return rng.below(arrival_age) }
-  if rng.chance(0.25) { return arrival_age + rng.below(36) }
+  if is_native and rng.chance(0.08) { return rng.below(adult_age) }
+  if rng.chance(0.25) { return adult_age + rng.below(36) }
   50 + rng.below(24) + rng.below(24)
 }
 
@@ -139,7 +138,7 @@ fn Town.move_house(edit self, index: Size) {
   age = @age(resident)
   is_single = @life(resident).spouse is none
   role = resident.home?.role
-  if age == arrival_age and (role is none or @rng.chance(0.3)) {
+  if age == adult_age and (role is none or @rng.chance(0.3)) {
     @living[index].home = Post { place: @find_house(resident), role: :lodger }
   } else if age >= elder_age
       and role != :elder

@@ -19,7 +19,7 @@ fn check_size_and_order(people: [Life]) {
 // Everyone has one home at a time, from birth or arrival until death.
 fn check_homes(people: [Life]) {
   for life in people {
-    arrived = if life.parents.is_empty() { life.born + arrival_age } else { life.born }
+    arrived = if life.parents.is_empty() { life.born + adult_age } else { life.born }
     for year in life.born - 1..=life.died + 1 {
       homes = stays_in(life, year).count(is_home)
       expect homes == if arrived <= year <= life.died { 1 } else { 0 }

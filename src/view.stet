@@ -12,13 +12,7 @@ import ./keys
 import ./memorial
 import ./menu
 import ./save_file { SaveFile }
-
-// The smallest window that has room for any memorial in full.
-const min_columns = 80
-const min_rows = 20
-
-// A screen this wide has room for the memorial beside the scroll.
-const wide_columns = 120
+import ./window { min_columns, min_rows, wide_columns }
 
 const size_request = "Enlarge the window to at least {min_columns} by {min_rows}."
 
@@ -192,14 +186,17 @@ fn status_line(app: App) {
   person = app.scroll.selected()
   verdict = advice.verdict(app.attempt(), person)
   match app.notice {
-    some(:refused) => ui.label(" ✗ {verdict}", style: ink.refusal)
-    some(:cannot_drop(gap)) =>
-      ui.label(" ✗ {advice.why_needed(app.attempt(), person, gap)}", style: ink.refusal)
+    some(:refused) => show_refusal(verdict)
+    some(:cannot_drop(gap)) => show_refusal(advice.why_needed(app.attempt(), person, gap))
     some(:hint(hint)) => ui.label(" ? {advice.hint_text(app.attempt(), hint)}", style: ink.target)
     none if app.attempt().chance_for(person) is not none =>
       ui.label(" ▸ {verdict}", style: ink.story)
     none => ui.label("   {verdict}")
   }
+}
+
+fn show_refusal(reason: Str) {
+  ui.label("{advice.refusal_mark}{reason}", style: ink.refusal)
 }
 
 fn scroll_area(edit app: App) {

@@ -43,7 +43,7 @@ spec fn has_room(life: Life, post: Post, year: Int) -> Bool {
 spec fn is_fit_home(home: Post, life: Life, age: Int) -> Bool {
   match home.role {
     :child => true
-    :lodger => age >= arrival_age
+    :lodger => age >= adult_age
     :householder => life.spouse is not none
     :elder => age >= elder_age
     :pupil | :teacher | :worker => false
@@ -68,7 +68,7 @@ spec fn is_ready(resident: Resident, life: Life, year: Int) -> Bool {
       true
     })
     and (times_as(life.stays, :pupil) == 0 or age > school_age)
-    and (times_as(life.stays, :lodger) == 0 or age > arrival_age)
+    and (times_as(life.stays, :lodger) == 0 or age > adult_age)
     and (times_as(life.stays, :householder) == 0 or life.spouse is not none)
     and (times_as(life.stays, :elder) == 0 or resident.home?.role == :elder)
 }
