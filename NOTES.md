@@ -20,14 +20,15 @@
 - A cemetery's number is from 0 to 4,294,967,295, and always gives the same lives.
 - An age is the year less the year of birth, and a stay includes its first and last years.
 - People keep their surnames when they marry, and only a shared surname stops a marriage. Those who were born elsewhere have no stays until they arrive at 19.
+- A target worked at a trade that has closed, and was born after the event.
 - The last story's four centuries run to the last death in its chain, and may be a year or two short.
 
 ### Chains and hints
 - A witness is anyone of at least seven who had a stay at the event's place that year, and any of them may begin a chain.
 - Shortest means fewest people, counting the witness and the target. Years don't count.
-- c goes to the eldest witness if nobody is marked. It widens the scroll only if the person that it goes to is hidden.
+- From someone who isn't in the chain, c goes to its end, or to the eldest witness if nobody is marked. It widens the scroll only if the person that it goes to is hidden.
 - A hint selects the next person on a best way on that has nobody twice, and any of several equally good people will do. At a dead end, it selects the end of the chain.
-- The ☆ beside a name doesn't depend on my chain, so that person may not be able to learn the story in time. The ● and ☆ beside a stay count any year together, at any age.
+- The ☆ beside a name goes to those who, aged eight or more, shared a place with the target when the target was at least seven, whatever my chain is. The ● and ☆ beside a stay count any year together, at any age.
 
 ### Words and screens
 - A story arrives with some truth in it by any shortest chain, and as a legend by a longer one. It stays within living memory until the last person in its chain dies, who may not be the target.
@@ -35,6 +36,7 @@
 - An ending draws one chain if mine has the same people as the shortest, in the same order.
 - Every row of the menu has a gap before its result, and no word cut short, except that the trade may be cut for a best of over 99 people.
 - A hint or a refusal stays until the screen gets another key, even one that does nothing.
+- PgUp and PgDn skip no bar or memorial.
 - Alt and a key counts as Esc and then that key. j and k only move on the scroll.
 - Where there's no room for the whole list of keys, the first of them are left out.
 - A window that's made taller may scroll the help or a journey back to fill itself, and what was in view stays in view. After the help, a journey is back at its top.
