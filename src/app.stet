@@ -121,6 +121,11 @@ pub fn App.open_story(edit self) {
 // Shows the current story's best as an ending, if it has one.
 pub fn App.open_best(edit self) {
   claim @attempts == old @attempts and @bests == old @bests
+  claim if @bests[@story] is some(kept) {
+    @screen == :best(kept)
+  } else {
+    identical(self, old self)
+  }
 
   best = @bests[@story] else return
   @screen = :best(best)
