@@ -111,7 +111,7 @@ Saving has three known limits:
 - **The clues are true.** A ☆ goes to exactly those who could tell the target if they knew in time, and a stay is marked exactly when the teller or the target shared it. The reason why a teller can't tell someone is true too.
 - **A best reaches its target, and never gets worse.** A mark replaces it exactly when it finishes a chain that beats it.
 - **A save brings back the same chains, hints and bests** when it's read. A change only counts as saved once it has been written, and a write only replaces a save that the game read at the start or has tried to write.
-- **q doesn't lose your progress without asking.** With saving on, it only quits at once if it has just written the game, or found all of your progress in the save, or you have none. With `--no-save`, it asks if there's anyone marked or any best. Only y or Y then quits.
+- **q doesn't lose your progress without asking.** With saving on, it only quits at once if it has just written the game, or found all of your progress in the save, or you have none. With `--no-save`, it asks if there's anyone marked or any best. Then only y, Y or Ctrl-C ends the game.
 - **The lives fit the screen's limits.** Nobody reaches a hundred, or has more than four homes and four other stays.
 
 The proofs are about what the game works out, and stop before it's put into words or drawn. They don't say that each key leads to the right action, that the game never panics, or that start-up ends. They trust the standard library to call off a write if the save has changed since the game looked.
